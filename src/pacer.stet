@@ -1,0 +1,72 @@
+// Decides, from one look at the chosen process to the next, whether its partners should be paused.
+//
+// To imitate a process that needs 30% less time, its partners stand still for 30% of the time that
+// it runs. That has to happen while it runs: a pause while it's idle only freezes the whole
+// workload, and subtracting that pause predicts nothing.
+import ./pauses { Micros }
+
+// The percentage of its running time that a process is imagined to save.
+pub type Speedup = Int where 0 <= it <= 99
+
+// /proc rounds user time and system time down to 10 ms each.
+const cpu_rounding: Micros = 20_000
+
+// Partners take a moment to wake, which no pause measures, so very short pauses aren't worth it.
+const shortest_pause: Micros = 1000
+
+// One look at the chosen process.
+pub data Activity {
+  cpu: Micros,       // The CPU time that it has used since it started.
+  is_running: Bool,  // Whether any of its threads is on a CPU or waiting for one.
+}
+
+pub type Pacer {
+  pub readonly speedup: Speedup,
+  pub readonly is_pausing: Bool = false,
+  pub readonly paused: Size = 0,
+  // The part of `paused` that ended with the chosen process idle.
+  pub readonly paused_while_idle: Size = 0,
+  seen_running: Size = 0,
+  first_cpu: Micros,
+  latest_cpu: Micros,
+}
+
+pub fn Pacer.new(speedup: Speedup, cpu: Micros) -> Pacer {
+  Pacer { speedup, first_cpu: cpu, latest_cpu: cpu }
+}
+
+// Each measure alone can be too high. CPU time counts threads that run side by side twice, and
+// being seen to run includes waiting for a CPU.
+fn Pacer.running_time(self) -> Int { min(@seen_running, @latest_cpu - @first_cpu + cpu_rounding) }
+
+// Takes in a look at the chosen process, `elapsed` after the last one, and sets `is_pausing`.
+pub fn Pacer.observe(edit self, elapsed: Micros, activity: Activity) {
+  claim @speedup == old @speedup
+  claim @paused == old @paused + (if old @is_pausing { elapsed } else { 0 })
+
+  // A pause starts or goes on only while the process runs, and only if its share isn't used up.
+  claim if @is_pausing { activity.is_running and @speedup > 0 }
+  claim if @is_pausing { 100 * @paused < @speedup * @seen_running }
+  claim if @is_pausing {
+    100 * @paused < @speedup * (@latest_cpu - @first_cpu + 20_000)
+  }
+
+  // The pauses don't fall more than a millisecond behind while it runs.
+  claim if activity.is_running and not @is_pausing {
+    100 * (@paused + 1000) > @speedup * min(@seen_running, @latest_cpu - @first_cpu + 20_000)
+  }
+
+  if @is_pausing {
+    @paused += elapsed
+    if not activity.is_running { @paused_while_idle += elapsed }
+  }
+
+  if activity.is_running { @seen_running += elapsed }
+
+  // The total dips for a moment when a helper exits, until its time passes to its parent.
+  @latest_cpu = max(@latest_cpu, activity.cpu)
+
+  owed = @running_time() * @speedup / 100 - @paused
+  worth_pausing = if @is_pausing { owed > 0 } else { owed >= shortest_pause }
+  @is_pausing = activity.is_running and worth_pausing
+}

@@ -1,0 +1,43 @@
+// Looks at a process every 100 us for a second. It runs in the first `busy_ms` of every 10 ms, and
+// meanwhile uses `cpu_percent` of a CPU.
+fn paused_ms(speedup: Speedup, busy_ms: Int, cpu_percent: Int = 100) -> Int {
+  var pacer = Pacer.new(speedup, cpu: 5_000_000), cpu = 5_000_000
+  for look in 0..10_000 {
+    is_running = look % 100 < busy_ms * 10
+    if is_running { cpu += cpu_percent }
+    pacer.observe(100, Activity { cpu: cpu - cpu % 10_000, is_running })
+  }
+
+  pacer.paused / 1000
+}
+
+test "partners are paused in proportion to the running time" {
+  expect paused_ms(50, busy_ms: 10) is 499..=500
+  expect paused_ms(10, busy_ms: 10) is 99..=100
+  expect paused_ms(50, busy_ms: 4) is 199..=200
+  expect paused_ms(99, busy_ms: 4) is 395..=396
+}
+
+test "nothing is paused for an idle process, or without a speedup" {
+  expect paused_ms(50, busy_ms: 0) == 0
+  expect paused_ms(0, busy_ms: 10) == 0
+}
+
+test "threads that run side by side count once" {
+  expect paused_ms(50, busy_ms: 4, cpu_percent: 400) is 199..=200
+}
+
+test "waiting for a CPU isn't running time" {
+  expect paused_ms(50, busy_ms: 10, cpu_percent: 20) is 100..=110
+}
+
+test "a pause that ran long is made up for" {
+  var pacer = Pacer.new(50, cpu: 0)
+  pacer.observe(2000, Activity { cpu: 0, is_running: true })
+  expect pacer.is_pausing
+
+  pacer.observe(10_000, Activity { cpu: 10_000, is_running: true })
+  pacer.observe(8000, Activity { cpu: 20_000, is_running: true })
+  expect not pacer.is_pausing
+  expect pacer.paused == 10_000
+}
