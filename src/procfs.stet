@@ -1,0 +1,100 @@
+// Reads processes and their descendants from /proc.
+import io
+import ./pauses { Micros }
+
+// Linux reports CPU time in hundredths of a second, whatever the kernel's own tick.
+const micros_per_tick = 10_000
+
+// With its start time, a pid names one process even after the number has been reused.
+pub data ProcessId { pid: Int, start_time: Int }
+
+pub data Process {
+  id: ProcessId,
+  name: Text,
+  parent: Int,
+  group: Int,
+  cpu: Micros,       // Includes all its threads, and the children that it has waited for.
+  is_running: Bool,  // On a CPU or waiting for one.
+  has_ended: Bool,   // Still listed, but only because its parent hasn't waited for it.
+}
+
+// Parses the `stat` file of a process or a thread, whose fields proc(5) numbers from 1.
+fn parse_stat(line: [u8]) -> Process? {
+  // The name can hold any bytes, including spaces and parentheses.
+  (head, some(tail)) = line.cut_last(')') else return none
+  (pid, some(name)) = head.cut('(') else return none
+  fields = tail.words().list()
+  state = try fields.first()
+
+  var ticks = 0
+  for number in 14..=17 { ticks = try ticks.checked_add(try field(fields, number)) }
+
+  Process {
+    id: ProcessId { pid: try pid.trim().to_int(), start_time: try field(fields, 22) },
+    name: name.utf8_lossy(),
+    parent: try field(fields, 4),
+    group: try field(fields, 5),
+    cpu: try Micros.of(try ticks.checked_mul(micros_per_tick)),
+    is_running: state == "R",
+    // A process whose first thread has exited shows as a zombie while the others go on.
+    has_ended: (state == "Z" or state == "X") and (try field(fields, 20)) <= 1,
+  }
+}
+
+fn field(after_name: [[u8]], number: Int) -> Int? { (try after_name.get(number - 3)).to_int() }
+
+// A process can exit between any two reads, and that shows as one of several errors.
+fn has_vanished(path: Path, failure: io.Error) -> Bool {
+  failure.reason is :missing or not io.exists(path)
+}
+
+fn read_if_present(path: Path) -> List<u8>? {
+  io.read(path) catch e {
+    if has_vanished(path, e) { return none } else { fail e }
+  }
+}
+
+fn read_stat(path: Path) -> Process? {
+  line = try read_if_present(path)
+  parse_stat(line) else fail io.error(path, :invalid)
+}
+
+// Returns none if there's no such process. Only its first thread counts for `is_running`.
+pub fn find(pid: Int) -> Process? { read_stat("/proc/{pid}/stat") }
+
+pub fn is_alive(id: ProcessId) -> Bool {
+  find(id.pid) is some(process) and process.id == id and not process.has_ended
+}
+
+fn threads_of(pid: Int) -> List<Text> {
+  folder: Path = "/proc/{pid}/task"
+  io.list_names(folder) catch e {
+    if has_vanished(folder, e) { return [] } else { fail e }
+  }
+}
+
+// Returns the process `root` and all its descendants. One that starts or ends meanwhile may be
+// missed, and so may its siblings, so ask `is_alive` before concluding that one is gone.
+pub fn family(root: Int) -> List<Process> {
+  var found = List<Process>(), waiting: List<Int> = [root]
+  while waiting.pop() is some(pid) {
+    if found.any(process => process.id.pid == pid) { continue }
+    var process = find(pid) else continue
+
+    for thread in threads_of(pid) {
+      if not process.is_running and thread.to_int() != pid {
+        process.is_running = read_stat("/proc/{pid}/task/{thread}/stat")?.is_running == true
+      }
+
+      children = read_if_present("/proc/{pid}/task/{thread}/children") else continue
+      waiting.append(children.words().filter_map(word => word.to_int()))
+    }
+
+    found.push(process)
+  }
+
+  found
+}
+
+// Kernels that were built without CONFIG_PROC_CHILDREN don't.
+pub fn lists_children() -> Bool { io.exists("/proc/thread-self/children") }
