@@ -1,0 +1,89 @@
+// A workload in simulated time, whose true speed is known. Jobs go through its stages in order,
+// each stage has a CPU of its own, and a new job enters when one is completed.
+import clock { Timer }
+import ./jobs { Progress }
+import ./pacer { Activity }
+import ./workload { Member, Workload }
+
+pub data Stage {
+  cost_ms: Int,
+  queue: Int = 0,
+  worked_ms: Int = 0,
+  is_paused: Bool = false,
+  pause_count: Int = 0,
+}
+
+pub data Simulated {
+  stages: List<Stage>,
+  started: MonotonicTime,
+  age_ms: Int = 0,
+  unreported_jobs: Int = 0,
+  // How long at least one stage has really been paused.
+  paused_ms: Int = 0,
+  paused_ms_by_job: List<Int> = [],  // What that was when each job was reported.
+  look_lag: Duration = 0s,
+  stalls_at_ms: Int? = none,
+  count_resets_at_ms: Int? = none,
+}
+
+pub fn Simulated.new(costs_ms: [Int], jobs_in_flight: Int) -> Simulated {
+  var stages = costs_ms.map(cost_ms => Stage { cost_ms })
+  stages[0].queue = jobs_in_flight
+  Simulated { stages, started: Clock.monotonic() }
+}
+
+pub fn Simulated.members(self) -> List<Member> {
+  List.filled_by(@stages.size, at => Member { name: "stage{at}", command: "" })
+}
+
+fn Simulated.catch_up(edit self) {
+  while @age_ms < (Clock.monotonic() - @started).ms() {
+    @age_ms += 1
+    if @stalls_at_ms is some(time) and @age_ms >= time { continue }
+    if @stages.any(stage => stage.is_paused) { @paused_ms += 1 }
+
+    is_working = @stages.map(stage => stage.queue > 0 and not stage.is_paused)
+    for at, works in is_working {
+      if works { @work(at) }
+    }
+  }
+}
+
+fn Simulated.work(edit self, at: Int) {
+  @stages[at].worked_ms += 1
+  if @stages[at].worked_ms % @stages[at].cost_ms != 0 { return }
+
+  @stages[at].queue -= 1
+  @stages[(at + 1) % @stages.size].queue += 1
+  if at == @stages.size - 1 { @unreported_jobs += 1 }
+}
+
+pub Simulated is Workload {
+  fn activity(self, member: Size) -> Activity {
+    if @look_lag > 0s { _ = Timer.sleep(@look_lag) }
+    stage = @stages[member]
+    Activity { cpu: stage.worked_ms / 10 * 10_000, is_running: stage.queue > 0 }
+  }
+
+  fn pause(edit self, member: Size) {
+    @catch_up()
+    @stages[member].is_paused = true
+    @stages[member].pause_count += 1
+  }
+
+  fn resume(edit self, member: Size) {
+    @catch_up()
+    @stages[member].is_paused = false
+  }
+
+  fn progress(edit self) -> Progress {
+    @catch_up()
+    if @count_resets_at_ms is some(time) and @age_ms >= time {
+      @count_resets_at_ms = none
+      return :went_back
+    }
+
+    @paused_ms_by_job.grow_by(@unreported_jobs, @paused_ms)
+    :completed(replace(edit @unreported_jobs, 0))
+  }
+}

@@ -1,0 +1,142 @@
+// Measures a running workload once, with or without pauses.
+import clock { Timer }
+import ./pacer { Pacer, Speedup }
+import ./pauses { Micros, Span }
+import ./workload { Member, Workload }
+
+const look_interval = 100us
+
+pub type Treatment = control | speed_up(member: Size, speedup: Speedup)
+
+pub data Timing {
+  patience: Duration,  // How long the workload may go without completing a job.
+  warm_up: Duration,
+  length: Duration,
+}
+
+pub data Measurement { jobs: Size, elapsed: Micros, delay: Micros } where delay < elapsed
+
+// Why a trial can't be used.
+pub type Discard = no_jobs | count_went_back | always_paused
+
+pub type Interrupted {}
+
+type Trial {
+  watched: Size,
+  partners: List<Size>,
+  pacer: Pacer,
+  // When each of `partners` was paused. It's empty while they run.
+  paused_at: List<Micros> = [],
+  pauses: List<Span> = [],
+  // As of the latest look.
+  now: Micros,
+  jobs: Size = 0,
+}
+
+fn partners_of(treatment: Treatment, member_count: Size) -> List<Size> {
+  // A control run pauses nobody, and a speedup pauses all but the chosen process.
+  claim every member: Size {
+    result.has(member)
+      == (treatment is :speed_up(chosen, _) and member != chosen and member < member_count)
+  }
+
+  var partners = List<Size>()
+  for member in 0..member_count {
+    if treatment is :speed_up(chosen, _) and member != chosen { partners.push(member) }
+  }
+
+  partners
+}
+
+// Takes a workload that has just been started. It may be left paused, so stop it afterward.
+pub fn measure<W: Workload>(
+  edit workload: W,
+  members: [Member],
+  treatment: Treatment,
+  timing: Timing,
+) -> Measurement {
+  wait_for_first_job(edit workload, timing.patience)
+
+  // A control run is watched too, so that it bears the cost of being looked at.
+  (watched, speedup): (Size, Speedup) = match treatment {
+    :control => (0, 0)
+    :speed_up(member, percent) => (member, percent)
+  }
+
+  var trial = Trial {
+    watched,
+    partners: partners_of(treatment, members.size),
+    pacer: Pacer.new(speedup, workload.activity(watched).cpu),
+    now: Clock.monotonic_micros(),
+  }
+
+  // The warm-up has pauses too, so that queues settle at the lengths that they'd have.
+  trial.run_for(edit workload, timing.warm_up)
+
+  // The window opens and closes just as a job completes, so it holds no part of an uncounted job.
+  trial.run_to_next_job(edit workload, timing.patience)
+  (from, earlier_jobs) = (trial.now, trial.jobs)
+  trial.run_for(edit workload, timing.length)
+  trial.run_to_next_job(edit workload, timing.patience)
+  trial.resume_partners(edit workload)
+
+  elapsed = trial.now - from
+  delay = pauses.delay_within(trial.pauses, Span { from, to: trial.now })
+  if delay == elapsed { fail Discard.always_paused }
+  Measurement { jobs: trial.jobs - earlier_jobs, elapsed, delay }
+}
+
+fn wait_a_moment() {
+  if Timer.sleep(look_interval) is not :woke { fail Interrupted {} }
+}
+
+// A workload may well reset its count as it starts.
+fn wait_for_first_job<W: Workload>(edit workload: W, patience: Duration) {
+  deadline = Clock.monotonic() + patience
+  while workload.progress() is :went_back | :completed(0) {
+    if Clock.monotonic() >= deadline { fail Discard.no_jobs }
+    wait_a_moment()
+  }
+}
+
+fn Trial.run_for<W: Workload>(edit self, edit workload: W, length: Duration) {
+  start = @now
+  while @now - start < length.micros() { @look(edit workload) }
+}
+
+fn Trial.run_to_next_job<W: Workload>(edit self, edit workload: W, patience: Duration) {
+  (start, jobs) = (@now, @jobs)
+  while @jobs == jobs {
+    if @now - start >= patience.micros() { fail Discard.no_jobs }
+    @look(edit workload)
+  }
+}
+
+fn Trial.look<W: Workload>(edit self, edit workload: W) {
+  wait_a_moment()
+
+  :completed(jobs) = workload.progress() else fail Discard.count_went_back
+  @jobs += jobs
+  before = replace(edit @now, Clock.monotonic_micros())
+
+  @pacer.observe(@now - before, workload.activity(@watched))
+  if @pacer.is_pausing { @pause_partners(edit workload) } else { @resume_partners(edit workload) }
+}
+
+// The clock is read after pausing and before resuming, so that if this program is held up around a
+// signal, the time that the partner ran meanwhile isn't taken for a pause.
+fn Trial.pause_partners<W: Workload>(edit self, edit workload: W) {
+  for partner in @partners[@paused_at.size..] {
+    workload.pause(partner)
+    @paused_at.push(Clock.monotonic_micros())
+  }
+}
+
+fn Trial.resume_partners<W: Workload>(edit self, edit workload: W) {
+  for at, from in @paused_at {
+    @pauses.push(Span { from, to: Clock.monotonic_micros() })
+    workload.resume(@partners[at])
+  }
+
+  @paused_at.clear()
+}

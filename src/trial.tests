@@ -1,0 +1,63 @@
+import ./simulated { Simulated }
+
+const timing = Timing { patience: 1s, warm_up: 500ms, length: 3s }
+
+fn run(edit workload: Simulated, treatment: Treatment) -> Measurement {
+  members = workload.members()
+  measure(edit workload, members, treatment, timing)
+}
+
+fn jobs_per_second(costs_ms: [Int], jobs_in_flight: Int, treatment: Treatment) -> F64 {
+  var workload = Simulated.new(costs_ms, jobs_in_flight)
+  measured = run(edit workload, treatment)
+  F64(measured.jobs) * 1e6 / F64(measured.elapsed - measured.delay)
+}
+
+test "the prediction is within 3% of what a real speedup gives" {
+  costs_ms = each([40, 20, 10], [20, 30, 20])
+  jobs_in_flight = each(1, 8)  // The stages take turns, or work side by side.
+  chosen = each(0..3)
+  speedup = each(20, 50, 90)
+
+  var faster = copy costs_ms
+  faster[chosen] = costs_ms[chosen] * (100 - speedup) / 100
+
+  truth = jobs_per_second(faster, jobs_in_flight, :control)
+  predicted = jobs_per_second(costs_ms, jobs_in_flight, :speed_up(chosen, speedup))
+  expect (predicted / truth - 1).abs() < 0.03
+}
+
+test "a control run pauses nothing" {
+  var workload = Simulated.new([20, 30], 1)
+  expect run(edit workload, :control) == Measurement { jobs: 61, elapsed: 3_050_000, delay: 0 }
+  expect workload.stages.all(stage => stage.pause_count == 0)
+}
+
+test "only the partners are paused, and they're running again at the end" {
+  var workload = Simulated.new([20, 30, 10], 4)
+  _ = run(edit workload, :speed_up(1, 50))
+  expect workload.stages.map(stage => stage.pause_count > 0) == [true, false, true]
+  expect workload.stages.all(stage => not stage.is_paused)
+}
+
+test "the delay is the time that partners really stood still, even if looks come late" {
+  var workload = Simulated { ..Simulated.new([20, 30, 10], 4), look_lag: each(0ms, 7ms) }
+  measured = run(edit workload, :speed_up(1, 50))
+
+  by_job = workload.paused_ms_by_job
+  last = by_job.size - 1
+  expect measured.delay == 1000 * (by_job[last] - by_job[last - measured.jobs])
+}
+
+test "a workload that never starts, or stalls, is discarded" {
+  var workload = Simulated { ..Simulated.new([20, 30], 1), stalls_at_ms: each(0, 200, 2000) }
+  expect run(edit workload, :speed_up(0, 50)) fails Discard.no_jobs
+}
+
+test "a count may go back before the first job, but not after" {
+  var early = Simulated { ..Simulated.new([20, 30], 1), count_resets_at_ms: 10 }
+  expect run(edit early, :control).jobs == 61
+
+  var late = Simulated { ..Simulated.new([20, 30], 1), count_resets_at_ms: each(200, 2000) }
+  expect run(edit late, :control) fails Discard.count_went_back
+}
