@@ -3,6 +3,7 @@
 import clock { Timer }
 import ./jobs { Progress }
 import ./pacer { Activity }
+import ./procfs { Process, ProcessId }
 import ./workload { Member, Workload }
 
 pub data Stage {
@@ -11,10 +12,16 @@ pub data Stage {
   worked_ms: Int = 0,
   is_paused: Bool = false,
   pause_count: Int = 0,
+  has_helpers: Bool = false,
+  command_ends_at_ms: Int? = none,
 }
+
+// A process that a stage's command starts. Its pid is its position in the list.
+pub data Life { stage: Int, from_ms: Int = 0, to_ms: Int = Int.max_value() }
 
 pub data Simulated {
   stages: List<Stage>,
+  lives: List<Life> = [],
   started: MonotonicTime,
   age_ms: Int = 0,
   unreported_jobs: Int = 0,
@@ -33,7 +40,11 @@ pub fn Simulated.new(costs_ms: [Int], jobs_in_flight: Int) -> Simulated {
 }
 
 pub fn Simulated.members(self) -> List<Member> {
-  List.filled_by(@stages.size, at => Member { name: "stage{at}", command: "" })
+  List.filled_by(@stages.size, at => Member {
+    name: "stage{at}",
+    command: "",
+    has_helpers: @stages[at].has_helpers,
+  })
 }
 
 fn Simulated.catch_up(edit self) {
@@ -74,6 +85,31 @@ pub Simulated is Workload {
   fn resume(edit self, member: Size) {
     @catch_up()
     @stages[member].is_paused = false
+  }
+
+  fn survey(edit self, member: Size) -> List<Process>? {
+    if @stages[member].command_ends_at_ms is some(time) and @age_ms >= time { return none }
+
+    var processes = List<Process>()
+    for pid, life in @lives {
+      id = ProcessId { pid, start_time: life.from_ms }
+      if life.stage != member or not @is_alive(id) { continue }
+      processes.push(Process {
+        id,
+        name: "process{pid}",
+        parent: 0,
+        group: 0,
+        cpu: 0,
+        is_running: false,
+        has_ended: false,
+      })
+    }
+
+    processes
+  }
+
+  fn is_alive(self, id: ProcessId) -> Bool {
+    @lives[id.pid].from_ms <= @age_ms < @lives[id.pid].to_ms
   }
 
   fn progress(edit self) -> Progress {

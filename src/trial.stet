@@ -2,9 +2,14 @@
 import clock { Timer }
 import ./pacer { Pacer, Speedup }
 import ./pauses { Micros, Span }
+import ./roster { Death, Roster }
 import ./workload { Member, Workload }
 
 const look_interval = 100us
+const roster_interval = 20ms
+
+// After a longer gap between looks, as from Ctrl-Z, the pauses no longer follow the running time.
+const longest_gap = 500ms
 
 pub type Treatment = control | speed_up(member: Size, speedup: Speedup)
 
@@ -17,7 +22,7 @@ pub data Timing {
 pub data Measurement { jobs: Size, elapsed: Micros, delay: Micros } where delay < elapsed
 
 // Why a trial can't be used.
-pub type Discard = no_jobs | count_went_back | always_paused
+pub type Discard = death(Death) | no_jobs | count_went_back | always_paused | held_up
 
 pub type Interrupted {}
 
@@ -25,6 +30,8 @@ type Trial {
   watched: Size,
   partners: List<Size>,
   pacer: Pacer,
+  roster: Roster,
+  roster_checked: Micros,
   // When each of `partners` was paused. It's empty while they run.
   paused_at: List<Micros> = [],
   pauses: List<Span> = [],
@@ -55,7 +62,18 @@ pub fn measure<W: Workload>(
   treatment: Treatment,
   timing: Timing,
 ) -> Measurement {
-  wait_for_first_job(edit workload, timing.patience)
+  run_trial(edit workload, members, treatment, timing) catch Death(death) {
+    fail Discard.death(death)
+  }
+}
+
+fn run_trial<W: Workload>(
+  edit workload: W,
+  members: [Member],
+  treatment: Treatment,
+  timing: Timing,
+) -> Measurement {
+  wait_for_first_job(edit workload, members, timing.patience)
 
   // A control run is watched too, so that it bears the cost of being looked at.
   (watched, speedup): (Size, Speedup) = match treatment {
@@ -63,15 +81,19 @@ pub fn measure<W: Workload>(
     :speed_up(member, percent) => (member, percent)
   }
 
+  start = Clock.monotonic_micros()
   var trial = Trial {
     watched,
     partners: partners_of(treatment, members.size),
     pacer: Pacer.new(speedup, workload.activity(watched).cpu),
-    now: Clock.monotonic_micros(),
+    roster: Roster.begin(edit workload, members),
+    roster_checked: start,
+    now: start,
   }
 
   // The warm-up has pauses too, so that queues settle at the lengths that they'd have.
   trial.run_for(edit workload, timing.warm_up)
+  trial.roster.end_warm_up(workload)
 
   // The window opens and closes just as a job completes, so it holds no part of an uncounted job.
   trial.run_to_next_job(edit workload, timing.patience)
@@ -79,6 +101,7 @@ pub fn measure<W: Workload>(
   trial.run_for(edit workload, timing.length)
   trial.run_to_next_job(edit workload, timing.patience)
   trial.resume_partners(edit workload)
+  trial.roster.check(edit workload)
 
   elapsed = trial.now - from
   delay = pauses.delay_within(trial.pauses, Span { from, to: trial.now })
@@ -86,16 +109,17 @@ pub fn measure<W: Workload>(
   Measurement { jobs: trial.jobs - earlier_jobs, elapsed, delay }
 }
 
-fn wait_a_moment() {
-  if Timer.sleep(look_interval) is not :woke { fail Interrupted {} }
+fn wait_for(time: Duration) {
+  if Timer.sleep(time) is not :woke { fail Interrupted {} }
 }
 
 // A workload may well reset its count as it starts.
-fn wait_for_first_job<W: Workload>(edit workload: W, patience: Duration) {
+fn wait_for_first_job<W: Workload>(edit workload: W, members: [Member], patience: Duration) {
   deadline = Clock.monotonic() + patience
   while workload.progress() is :went_back | :completed(0) {
     if Clock.monotonic() >= deadline { fail Discard.no_jobs }
-    wait_a_moment()
+    roster.check_commands(edit workload, members)
+    wait_for(roster_interval)
   }
 }
 
@@ -113,11 +137,17 @@ fn Trial.run_to_next_job<W: Workload>(edit self, edit workload: W, patience: Dur
 }
 
 fn Trial.look<W: Workload>(edit self, edit workload: W) {
-  wait_a_moment()
+  wait_for(look_interval)
+
+  if @now - @roster_checked >= roster_interval.micros() {
+    @roster.check(edit workload)
+    @roster_checked = @now
+  }
 
   :completed(jobs) = workload.progress() else fail Discard.count_went_back
   @jobs += jobs
   before = replace(edit @now, Clock.monotonic_micros())
+  if @now - before > longest_gap.micros() { fail Discard.held_up }
 
   @pacer.observe(@now - before, workload.activity(@watched))
   if @pacer.is_pausing { @pause_partners(edit workload) } else { @resume_partners(edit workload) }

@@ -1,4 +1,4 @@
-import ./simulated { Simulated }
+import ./simulated { Life, Simulated }
 
 const timing = Timing { patience: 1s, warm_up: 500ms, length: 3s }
 
@@ -60,4 +60,52 @@ test "a count may go back before the first job, but not after" {
 
   var late = Simulated { ..Simulated.new([20, 30], 1), count_resets_at_ms: each(200, 2000) }
   expect run(edit late, :control) fails Discard.count_went_back
+}
+
+test "a trial is discarded if a command ends, at any point" {
+  var workload = Simulated.new([20, 30], 1)
+  member = each(0, 1)
+  workload.stages[member].command_ends_at_ms = each(0, 200, 2000)
+  workload.stages[member].has_helpers = each(false, true)
+  expect run(edit workload, each(Treatment.control, :speed_up(0, 50))) fails Discard.death(
+    :command_ended("stage{member}")
+  )
+}
+
+test "a trial is discarded if a supervisor restarts its child, even at the last moment" {
+  var undisturbed = Simulated.new([20, 30], 1)
+  _ = run(edit undisturbed, :control)
+
+  restart_ms = each(200, 2000, undisturbed.age_ms)
+  lives: List<Life> = [Life { stage: 1, to_ms: restart_ms }, Life { stage: 1, from_ms: restart_ms }]
+  var workload = Simulated { ..Simulated.new([20, 30], 1), lives }
+  expect run(edit workload, :control) fails Discard.death(:process_ended("stage1", "process0"))
+}
+
+test "a process may end while the workload starts" {
+  var workload = Simulated { ..Simulated.new([20, 30], 1), lives: [Life { stage: 0, to_ms: 10 }] }
+  expect run(edit workload, :control).jobs == 61
+}
+
+test "short-lived processes are deaths unless the member has helpers" {
+  from_ms = each(0, 400, 2000)
+  lives: List<Life> = [Life { stage: 0, from_ms, to_ms: from_ms + 300 }]
+
+  var strict = Simulated { ..Simulated.new([20, 30], 1), lives }
+  expect run(edit strict, :control) fails Discard.death(:process_ended("stage0", "process0"))
+
+  var lenient = Simulated { ..Simulated.new([20, 30], 1), lives }
+  lenient.stages[0].has_helpers = true
+  expect run(edit lenient, :control).jobs == 61
+}
+
+test "a process that outlasts the warm-up is no helper" {
+  var workload = Simulated { ..Simulated.new([20, 30], 1), lives: [Life { stage: 0, to_ms: 2000 }] }
+  workload.stages[0].has_helpers = true
+  expect run(edit workload, :control) fails Discard.death(:process_ended("stage0", "process0"))
+}
+
+test "a trial is discarded if this program is held up" {
+  var workload = Simulated { ..Simulated.new([20, 30], 1), look_lag: 600ms }
+  expect run(edit workload, :speed_up(0, 50)) fails Discard.held_up
 }
