@@ -24,7 +24,7 @@ pub data Measurement { jobs: Size, elapsed: Micros, delay: Micros } where delay 
 // Why a trial can't be used.
 pub type Discard = death(Death) | no_jobs | count_went_back | always_paused | held_up
 
-pub type Interrupted {}
+pub data Interrupted {}
 
 type Trial {
   watched: Size,

@@ -1,0 +1,130 @@
+// Runs the workload as real processes on this machine, and pauses them with SIGSTOP.
+import error
+import exec { Exec }
+import io
+import system
+import tasks
+import unix { ProcessControl, SignalKind }
+import ./jobs { JobFile, Progress }
+import ./pacer { Activity }
+import ./procfs { Process, ProcessId }
+import ./workload { Member, Workload }
+
+// How long a process gets to exit after SIGTERM.
+pub const grace = 2s
+
+// A member's command, and everything that it has started.
+type Tree {
+  child: exec.Child,
+  // The command's shell, which leads a process group. It's none if the command ended at once.
+  shell: Process?,
+  // Processes that have left that group, as of the latest survey, and so need their own signals.
+  strays: List<ProcessId> = [],
+  is_paused: Bool = false,
+}
+
+pub type LocalWorkload { trees: List<Tree>, job_file: JobFile }
+
+// Whatever becomes of this program, even SIGKILL, each tree's keeper then kills the whole tree. The
+// keeper is the shell's parent, and adopts the tree's orphans.
+pub fn LocalWorkload.start(members: [Member], take job_file: JobFile) -> LocalWorkload {
+  options = exec.Start { error: :inherit, group: :tree(0s), ends_group: :after(grace) }
+  var trees = List<Tree>()
+  for member in members {
+    child = match exec.start(exec.any_shell("/bin/sh", member.command), options) {
+      :started(started) => started
+      :not_runnable => fail error.other("/bin/sh can't be run")
+      :failed(cause) => fail error.other("couldn't start {member.name}: {cause}")
+    }
+
+    shell = procfs.find(Exec.pid(child))
+    trees.push(Tree { child, shell })
+  }
+
+  LocalWorkload { trees, job_file }
+}
+
+// Returns once all the processes are gone, so that the next trial finds their ports and files free.
+pub fn LocalWorkload.stop(take self) {
+  // All are told at once, so that none complains that another has gone. One that can't be signaled
+  // is left to its keeper.
+  for tree in @trees { _ = Exec.signal(tree.child, :term, true) }
+  for edit tree in @trees {
+    tree.resume() catch _ {}
+  }
+
+  tasks.uncanceled(grace, () => {
+    for tree in @trees { _ = exec.wait_for_end(tree.child) }
+  })
+
+  for tree in @trees { _ = exec.stop(tree.child, :kill, 0s) }
+}
+
+// Returns the keeper and then its descendants, or none once the command has ended.
+fn Tree.family(self) -> List<Process>? {
+  shell = try @shell
+  family = procfs.family(shell.parent)
+
+  // This comes last, since only a live shell shows that its keeper's pid hasn't been reused.
+  if procfs.is_alive(shell.id) { family } else { none }
+}
+
+fn Tree.signal(self, kind: SignalKind) {
+  if Exec.signal(@child, kind, true) is :failed(cause) { check_signal(Exec.pid(@child), cause) }
+  for stray in @strays { signal_stray(stray, kind) }
+}
+
+fn signal_stray(stray: ProcessId, kind: SignalKind) {
+  if ProcessControl.signal_exact(stray.pid, stray.start_time, kind) is :failed(cause) {
+    check_signal(stray.pid, cause)
+  }
+}
+
+// A process that has gone is left for the roster to notice.
+fn check_signal(pid: Int, cause: system.FsError) {
+  if cause is not :missing {
+    fail io.Error { path: "signaling process {pid}", reason: cause }
+  }
+}
+
+fn Tree.pause(edit self) {
+  @is_paused = true
+  @signal(:stop)
+}
+
+fn Tree.resume(edit self) {
+  @is_paused = false
+  @signal(:cont)
+}
+
+fn Tree.survey(edit self) -> List<Process>? {
+  shell = try @shell
+  family = try @family()
+  live = family.filter(process => process.id.pid != shell.parent and not process.has_ended)
+  strays = live.filter(process => process.group != shell.id.pid).map(process => process.id)
+
+  // One that left the group just as it was paused has missed the group's SIGCONT.
+  for stray in strays {
+    if not @is_paused and not @strays.has(stray) { signal_stray(stray, :cont) }
+  }
+
+  @strays = strays
+  live
+}
+
+pub LocalWorkload is Workload {
+  fn activity(self, member: Size) -> Activity {
+    family = @trees[member].family() else return Activity { cpu: 0, is_running: false }
+    Activity {
+      cpu: family.sum(process => process.cpu),
+      is_running: family.any(process => process.is_running),
+    }
+  }
+
+  fn pause(edit self, member: Size) { @trees[member].pause() }
+  fn resume(edit self, member: Size) { @trees[member].resume() }
+  fn survey(edit self, member: Size) -> List<Process>? { @trees[member].survey() }
+  fn is_alive(self, id: ProcessId) -> Bool { procfs.is_alive(id) }
+
+  fn progress(edit self) -> Progress { @job_file.progress() }
+}

@@ -1,0 +1,27 @@
+// These tests run the real main on a simulated machine. The scripts in test/ use real processes.
+import server/scenarios { run_command }
+
+test "a mistake on the command line is explained, and nothing is run" with scenarios {
+  two = "-r a=x -r b=y"
+  mistakes: List<(Text, Text)> = [
+    ("-r a=x --job-log j", "give --run for each of at least two processes"),
+    (two, "give either --job-log or --job-counter"),
+    ("{two} --job-log j --job-counter k", "give either --job-log or --job-counter"),
+    ("{two} -r a=z --job-log j", "two processes are named a"),
+    ("{two} -r c= --job-log j", "--run needs a name and a command"),
+    ("{two} --job-log j --only c", "no process is named c"),
+    ("{two} --job-log j --helpers c", "no process is named c"),
+    ("{two} --job-log j -s 0", "from 1 to 99"),
+    ("{two} --job-log j -s 100", "from 1 to 99"),
+    ("{two} --job-log j --rounds 1", "has to be at least 2"),
+    ("{two} --job-log j --trial 0s", "has to be more than 0s"),
+  ]
+
+  scenarios.run(main, autostart: false, () => {
+    for (arguments, message) in mistakes {
+      result = run_command(arguments)
+      expect (result.exit_code, result.stdout) == (2, "")
+      expect result.stderr.contains(message)
+    }
+  })
+}

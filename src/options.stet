@@ -1,0 +1,89 @@
+// The command line.
+import cli
+import ./jobs { JobFile }
+import ./pacer { Speedup }
+import ./trial { Timing }
+import ./workload { Member }
+
+type Percent = Int where 1 <= it <= 99, "has to be from 1 to 99"
+type Rounds = Int where it >= 2, "has to be at least 2, to show how much runs vary"
+type Length = Duration where it > 0s, "has to be more than 0s"
+type WarmUp = Duration where it >= 0s, "can't be negative"
+
+// Predicts how many more jobs a workload would complete if one of its processes were faster.
+pub data Options {
+  run: List<(Text, Text)>,  // a process of the workload, as a shell command (give two or more)
+  job_log: cli.File?,       // a file that gets a line for each completed job
+  job_counter: cli.File?,   // or a file that holds the number of completed jobs
+  only: List<Text>,         // try speeding up just this process (repeatable)
+  helpers: List<Text>,      // this process starts short-lived ones, whose ends aren't deaths
+  speedup: List<Percent>,   // imagine this much less running time (repeatable; default 25, 50, 75)
+  rounds: Rounds = 3,       // how often to repeat each trial
+  trial: Length = 2s,       // how long each trial counts jobs
+  warm_up: WarmUp = 1s,     // how long it runs between the first job and that
+  patience: Length = 30s,   // how long to wait for a job
+}
+
+pub Options is cli.Cli {
+  run as "-r --run NAME=COMMAND"
+  only as "--only NAME"
+  helpers as "--helpers NAME"
+  speedup as "-s --speedup PERCENT"
+}
+
+pub fn read() -> Options {
+  options = cli.read<Options>("whatif")
+  if options.mistake() is some(message) { fail cli.invalid("whatif", message) }
+  options
+}
+
+fn Options.mistake(self) -> LogLine? {
+  names = @run.map(((name, _)) => name)
+  if names.size < 2 { return "give --run for each of at least two processes" }
+  if (@job_log is none) == (@job_counter is none) {
+    return "give either --job-log or --job-counter"
+  }
+
+  for (name, command) in @run {
+    if name.is_blank() or command.is_blank() { return "--run needs a name and a command" }
+    if names.count(other => other == name) > 1 { return "two processes are named {name}" }
+  }
+
+  for name in @only + @helpers {
+    if not names.has(name) { return "no process is named {name}" }
+  }
+
+  none
+}
+
+pub fn Options.members(self) -> List<Member> {
+  @run.map(((name, command)) => Member { name, command, has_helpers: @helpers.has(name) })
+}
+
+// Returns the members to try speeding up.
+pub fn Options.candidates(self) -> List<Size> {
+  var candidates = List<Size>()
+  for at, (name, _) in @run {
+    if @only.is_empty() or @only.has(name) { candidates.push(at) }
+  }
+
+  candidates
+}
+
+pub fn Options.speedups(self) -> List<Speedup> {
+  if @speedup.is_empty() { return [25, 50, 75] }
+
+  var speedups = List<Speedup>()
+  for percent in @speedup.sorted() { speedups.push_unique(percent) }
+  speedups
+}
+
+pub fn Options.timing(self) -> Timing {
+  Timing { patience: @patience, warm_up: @warm_up, length: @trial }
+}
+
+pub fn Options.open_job_file(self) -> JobFile {
+  if @job_log is some(log) { return JobFile.open(log.path(), :log) }
+  counter = @job_counter else panic("`read` has checked that there's a job file")
+  JobFile.open(counter.path(), :counter)
+}

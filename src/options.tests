@@ -1,0 +1,22 @@
+fn defaults() -> Options {
+  Options {
+    run: [("a", "x"), ("b", "y"), ("c", "z")],
+    job_log: none,
+    job_counter: none,
+    only: [],
+    helpers: [],
+    speedup: [],
+  }
+}
+
+test "by default, every process is tried at three speedups" {
+  expect defaults().candidates() == [0, 1, 2]
+  expect defaults().speedups() == [25, 50, 75]
+}
+
+test "options choose the processes and the speedups" {
+  options = Options { ..defaults(), only: ["c", "a"], helpers: ["b"], speedup: [9, 5, 9] }
+  expect options.candidates() == [0, 2]
+  expect options.speedups() == [5, 9]
+  expect options.members().map(member => member.has_helpers) == [false, true, false]
+}
