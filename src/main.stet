@@ -2,26 +2,17 @@
 import cli
 import io
 import sockets { Signals }
-import ./local { LocalWorkload }
+import ./experiment
 import ./options { Options }
 import ./procfs
-import ./trial { Interrupted }
 
 fn run(given: Options) -> u8 {
   if not procfs.lists_children() {
     return io.report(1, "whatif: this kernel's /proc doesn't list a process's children")
   }
 
-  members = given.members()
-  var workload = LocalWorkload.start(members, given.open_job_file())
-  measured = trial.measure(edit workload, members, :control, given.timing()) catch e {
-    workload.stop()
-    if e is Interrupted(_) { return 1 } else { fail e }
-  }
-
-  workload.stop()
-  Console.print("{measured.jobs} jobs in {measured.elapsed * 1us}")
-  0
+  records = experiment.run(given)
+  if records.any(record => record.outcome is :kept(_)) { 0 } else { 1 }
 }
 
 fn main() -> u8 {

@@ -19,10 +19,31 @@ pub data Timing {
   length: Duration,
 }
 
-pub data Measurement { jobs: Size, elapsed: Micros, delay: Micros } where delay < elapsed
+pub data Measurement { jobs: Size, elapsed: Micros, delay: Micros }
+  where jobs > 0 and delay < elapsed
+
+// Jobs per million seconds, so that rates can be compared exactly.
+pub type Rate = i128 where 1 <= it <= 1 << 96
+
+// Returns the rate on a clock from which the delay has been removed, rounded up.
+pub fn Measurement.rate(self) -> Rate {
+  claim (result - 1) * (@elapsed - @delay)
+    < @jobs * 1_000_000_000_000
+    <= result * (@elapsed - @delay)
+
+  (i128(@jobs) * 1_000_000_000_000 - 1) / (@elapsed - @delay) + 1
+}
+
+pub fn per_second(rate: Rate) -> Text {
+  jobs = F64(rate) / 1e6
+  jobs.to_fixed(if jobs < 10 { 3 } else { 1 })
+}
 
 // Why a trial can't be used.
 pub type Discard = death(Death) | no_jobs | count_went_back | always_paused | held_up
+
+pub type Outcome = kept(Measurement) | discarded(Discard)
+pub data Record { treatment: Treatment, outcome: Outcome }
 
 pub data Interrupted {}
 

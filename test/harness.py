@@ -1,8 +1,11 @@
 """Helpers for the scripts that run the built program, $PROGRAM, on real processes."""
+import contextlib
 import os
 import shlex
 import subprocess
 import sys
+import tempfile
+import time
 
 PROGRAM = os.environ["PROGRAM"]
 STAGE = os.path.join(os.path.dirname(os.path.abspath(__file__)), "..", "example", "stage.py")
@@ -43,3 +46,16 @@ def pids_in(path):
         return []
     with open(path) as file:
         return [int(line) for line in file]
+
+
+def wait_until(condition, what):
+    deadline = time.monotonic() + 60
+    while not condition():
+        assert time.monotonic() < deadline, f"gave up waiting until {what}"
+        time.sleep(0.001)
+
+
+@contextlib.contextmanager
+def fresh_folder():
+    with tempfile.TemporaryDirectory(dir=".") as folder, contextlib.chdir(folder):
+        yield

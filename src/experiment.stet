@@ -1,0 +1,100 @@
+// Runs all the trials, each on a workload that's started afresh.
+import io
+import random
+import ./local { LocalWorkload }
+import ./options { Options }
+import ./pacer { Speedup }
+import ./trial { Discard, Interrupted, Outcome, Record, Treatment }
+import ./workload { Member }
+
+// Every gain is judged against the control runs, so there are more of them than of any other trial.
+const controls_per_round = 2
+
+// If this many trials are discarded before one is kept, the workload is taken to be broken.
+const false_starts = 3
+
+// Returns one round's trials in a random order, so that a machine that's getting busier or warmer
+// favors none of them.
+fn plan_round(candidates: [Size], speedups: [Speedup], edit rng: random.Rng) -> List<Treatment> {
+  var round = List.filled(controls_per_round, Treatment.control)
+  for member in candidates {
+    for speedup in speedups { round.push(:speed_up(member, speedup)) }
+  }
+
+  rng.shuffle(edit round)
+  round
+}
+
+// Returns the trials that were completed, which are fewer than planned after an interruption or if
+// the workload is broken.
+pub fn run(options: Options) -> List<Record> {
+  members = options.members()
+  var records = List<Record>(), rng = random.new(Random.below(1 << 62))
+
+  for _ in 0..options.rounds {
+    round = plan_round(options.candidates(), options.speedups(), edit rng)
+    for treatment in round {
+      outcome = run_trial(options, members, treatment) else return records
+      records.push(Record { treatment, outcome })
+
+      position = "{records.size}/{i128(options.rounds) * round.size}"
+      io.print_error("[{position}] {title(treatment, members)}: {describe(outcome)}")
+      if is_broken(records) { return records }
+    }
+  }
+
+  records
+}
+
+fn is_broken(records: [Record]) -> Bool {
+  records.size >= false_starts and records.all(record => record.outcome is :discarded(_))
+}
+
+// Returns none if it's interrupted.
+fn run_trial(options: Options, members: [Member], treatment: Treatment) -> Outcome? {
+  var workload = LocalWorkload.start(members, options.open_job_file())
+  outcome: Outcome? = Outcome.kept(
+    trial.measure(edit workload, members, treatment, options.timing())
+  ) catch e {
+    match e {
+      Discard(reason) => Outcome.discarded(reason)
+      Interrupted(_) => none
+      else => {
+        workload.stop()
+        fail e
+      }
+    }
+  }
+
+  workload.stop()
+  outcome
+}
+
+fn title(treatment: Treatment, members: [Member]) -> Text {
+  match treatment {
+    :control => "control"
+    :speed_up(member, speedup) => "{members[member].name} in {speedup}% less time"
+  }
+}
+
+fn describe(outcome: Outcome) -> Text {
+  match outcome {
+    :kept(measured) => {
+      clock = "{measured.elapsed / 1000} ms - {measured.delay / 1000} ms paused"
+      "{trial.per_second(measured.rate())} jobs/s ({measured.jobs} in {clock})"
+    }
+    :discarded(reason) => "discarded: {explain(reason)}"
+  }
+}
+
+fn explain(reason: Discard) -> Text {
+  match reason {
+    :death(:command_ended(member)) => "{member} exited"
+    :death(:process_ended(member, process)) =>
+      "{member}'s process {process} died or restarted (if it's meant to be brief, see --helpers)"
+    :no_jobs => "no job was completed within --patience"
+    :count_went_back => "the count of jobs went back, as if something had restarted"
+    :always_paused => "the pauses left no time on the clock"
+    :held_up => "whatif itself was suspended or starved of CPU"
+  }
+}

@@ -1,0 +1,18 @@
+test "a round has two control runs and each speedup of each candidate" (seed: u32) {
+  var rng = random.new(seed)
+  round = plan_round([0, 2], [10, 50], edit rng)
+  expect round.size == 6
+  expect round.count(treatment => treatment is :control) == 2
+  expect round.has(:speed_up(each(0, 2), each(10, 50)))
+}
+
+test "rounds differ in their order" {
+  var rng = random.new(1)
+  first = plan_round([0, 1, 2], [25, 50, 75], edit rng)
+  expect plan_round([0, 1, 2], [25, 50, 75], edit rng) != first
+}
+
+test "a trial's line shows the clock that its rate is on" {
+  measured = trial.Measurement { jobs: 300, elapsed: 2_000_000, delay: 500_000 }
+  expect describe(:kept(measured)) == "200.0 jobs/s (300 in 2000 ms - 500 ms paused)"
+}
