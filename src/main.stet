@@ -2,9 +2,11 @@
 import cli
 import io
 import sockets { Signals }
+import ./analysis
 import ./experiment
 import ./options { Options }
 import ./procfs
+import ./report
 
 fn run(given: Options) -> u8 {
   if not procfs.lists_children() {
@@ -12,7 +14,16 @@ fn run(given: Options) -> u8 {
   }
 
   records = experiment.run(given)
-  if records.any(record => record.outcome is :kept(_)) { 0 } else { 1 }
+  members = given.members()
+  candidates = given.candidates().map(member => (member, members[member].name))
+  analyzed = analysis.analyze(records, candidates, given.speedups()) else return io.report(
+    1,
+    "whatif: nothing can be predicted from fewer than {analysis.fewest_controls} kept control runs",
+  )
+
+  // After Ctrl-C, this still shows what the completed trials found.
+  as_cleanup(() => io.write_stdout(report.text(analyzed)))
+  0
 }
 
 fn main() -> u8 {

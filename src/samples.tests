@@ -1,4 +1,5 @@
 // Made-up trials, for the tests of what's concluded and shown.
+import ./analysis { Analysis }
 import ./trial { Measurement, Record, Treatment }
 
 // A trial that took two seconds, of which one was paused.
@@ -13,4 +14,16 @@ pub fn discarded(treatment: Treatment) -> Record {
 
 pub fn all_kept(treatment: Treatment, jobs_per_second: [Size]) -> List<Record> {
   jobs_per_second.map(jobs => kept(treatment, jobs))
+}
+
+// The worker is the bottleneck, the api gains nothing, and one of its trials was discarded.
+pub fn two_processes() -> Analysis {
+  records = all_kept(:control, [103, 98, 100])
+    + all_kept(:speed_up(0, 25), [104, 102])
+    + [kept(:speed_up(0, 50), 100), discarded(:speed_up(0, 50))]
+    + all_kept(:speed_up(0, 75), [90, 92])
+    + all_kept(:speed_up(1, 25), [130, 134])
+    + all_kept(:speed_up(1, 50), [150, 150])
+    + all_kept(:speed_up(1, 75), [149, 147])
+  analysis.analyze(records, [(0, "api"), (1, "worker")], [25, 50, 75]) else panic("three controls")
 }

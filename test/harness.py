@@ -59,3 +59,9 @@ def wait_until(condition, what):
 def fresh_folder():
     with tempfile.TemporaryDirectory(dir=".") as folder, contextlib.chdir(folder):
         yield
+
+
+def rates_in(report):
+    """Returns the jobs/s in each row of the chart, by the row's first two columns."""
+    rows = [line.split() for line in report.split("\n\n")[0].splitlines()[1:]]
+    return {(row[0], row[1]): float(row[3]) for row in rows}

@@ -1,0 +1,100 @@
+// Shows the predictions as a bar chart in plain text.
+import unicode
+import ./analysis { Analysis, Baseline, Estimate, Finding }
+import ./pacer { Speedup }
+import ./trial { per_second }
+
+const longest_bar = 30
+
+pub fn text(analysis: Analysis) -> Text {
+  baseline = analysis.baseline
+  variation = baseline.variation_percent()
+  best = largest_gain(analysis)
+  full_scale = best?.percent else variation
+
+  var rows: List<List<Text>> = [["process", "time saved", "runs", "jobs/s", "predicted gain"]]
+  rows.push([
+    "(control)",
+    "-",
+    "{baseline.rates.size}",
+    per_second(baseline.typical()),
+    "±{variation.to_fixed(1)}%",
+    if best is none { "" } else { bar("░", variation, full_scale) },
+  ])
+
+  for curve in analysis.curves {
+    for prediction in curve.predictions {
+      finding = prediction.finding
+      rows.push([
+        curve.process,
+        "{prediction.speedup}%",
+        "{finding.rates.size}",
+        finding.estimate.map(estimate => per_second(estimate.rate)) else "-",
+        verdict_text(baseline, finding),
+        gain_bar(baseline, finding, full_scale),
+      ])
+    }
+  }
+
+  chart = unicode.format_table(rows, [:left, :right, :right, :right, :right])
+  "{chart}\n{remarks(analysis).join("\n")}\n"
+}
+
+pub fn verdict_text(baseline: Baseline, finding: Finding) -> Text {
+  // No figure is given for a change that the control runs could account for.
+  claim if finding.estimate is some(estimate) and estimate.verdict is :no_clear_effect {
+    result == "no clear effect"
+  }
+
+  estimate = finding.estimate else return "too few runs"
+  percent = baseline.gain_percent(estimate.rate).to_fixed(1)
+  match estimate.verdict {
+    :gain => "+{percent}%"
+    :loss => "{percent}%"
+    :no_clear_effect => "no clear effect"
+  }
+}
+
+fn gain_bar(baseline: Baseline, finding: Finding, full_scale: F64) -> Text {
+  some(Estimate { rate, verdict: :gain }) = finding.estimate else return ""
+  bar("█", baseline.gain_percent(rate), full_scale)
+}
+
+fn bar(block: Str, percent: F64, full_scale: F64) -> Text {
+  block.repeat((percent / full_scale * F64(longest_bar)).round().to_int_clamped(1, longest_bar))
+}
+
+data Gain { process: Text, speedup: Speedup, percent: F64 }
+
+fn largest_gain(analysis: Analysis) -> Gain? {
+  var gains = List<Gain>()
+  for curve in analysis.curves {
+    for prediction in curve.predictions {
+      some(Estimate { rate, verdict: :gain }) = prediction.finding.estimate else continue
+      percent = analysis.baseline.gain_percent(rate)
+      gains.push(Gain { process: curve.process, speedup: prediction.speedup, percent })
+    }
+  }
+
+  copy gains.max_by(gain => gain.percent)
+}
+
+// Returns the sentences that go below a chart.
+pub fn remarks(analysis: Analysis) -> List<Text> {
+  var lines = List<Text>()
+  if largest_gain(analysis) is some(best) {
+    gain = "{best.percent.to_fixed(1)}% more jobs"
+    lines.push("Largest gain: {gain} if {best.process} needed {best.speedup}% less running time.")
+  } else {
+    lines.push("No process showed a clear gain.")
+  }
+
+  range = "{per_second(analysis.baseline.slowest())} to {per_second(analysis.baseline.fastest())}"
+  lines.push("Control runs ranged from {range} jobs/s, so a change has to exceed that spread.")
+
+  if analysis.discarded > 0 {
+    lines.push("Discarded: {analysis.discarded.with_noun("trial", "trials")}.")
+  }
+
+  lines
+}
