@@ -14,11 +14,11 @@ pub data Estimate { rate: Rate, verdict: Verdict }
 pub data Finding { rates: List<Rate>, estimate: Estimate? }
 
 pub data Prediction { speedup: Speedup, finding: Finding }
-pub data Curve { process: Text, predictions: List<Prediction> }
+pub data Curve { process: Text, predictions: List<Prediction>, has_short_bursts: Bool }
 
 pub type Baseline { pub readonly rates: List<Rate> } where rates.size >= fewest_controls
 
-pub data Analysis { baseline: Baseline, curves: List<Curve>, discarded: Size }
+pub data Analysis { baseline: Baseline, placebo: Finding, curves: List<Curve>, discarded: Size }
 
 // Returns the rates of the trials of `treatment` that weren't discarded.
 fn kept_rates(records: [Record], treatment: Treatment) -> List<Rate> {
@@ -91,6 +91,20 @@ fn Baseline.finding(self, records: [Record], treatment: Treatment) -> Finding {
   Finding { rates, estimate: Estimate { rate, verdict: @judge(rate) } }
 }
 
+// Returns true if most of the member's kept trials couldn't follow its bursts of work.
+fn has_short_bursts(records: [Record], member: Size) -> Bool {
+  var missed = List<Bool>()
+  for record in records {
+    if record.treatment is :speed_up(chosen, _)
+        and chosen == member
+        and record.outcome is :kept(measured) {
+      missed.push(measured.missed_bursts)
+    }
+  }
+
+  2 * missed.count(is_missed => is_missed) > missed.size
+}
+
 // `candidates` has the position and the name of each process that was tried. Returns none if too
 // few control runs were kept.
 pub fn analyze(records: [Record], candidates: [(Size, Text)], speedups: [Speedup]) -> Analysis? {
@@ -104,7 +118,13 @@ pub fn analyze(records: [Record], candidates: [(Size, Text)], speedups: [Speedup
       speedup,
       finding: baseline.finding(records, :speed_up(member, speedup)),
     }),
+    has_short_bursts: has_short_bursts(records, member),
   })
 
-  Analysis { baseline, curves, discarded: records.count(record => record.outcome is :discarded(_)) }
+  Analysis {
+    baseline,
+    placebo: baseline.finding(records, :placebo),
+    curves,
+    discarded: records.count(record => record.outcome is :discarded(_)),
+  }
 }

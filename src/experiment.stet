@@ -17,6 +17,7 @@ const false_starts = 3
 // favors none of them.
 fn plan_round(candidates: [Size], speedups: [Speedup], edit rng: random.Rng) -> List<Treatment> {
   var round = List.filled(controls_per_round, Treatment.control)
+  round.push(:placebo)
   for member in candidates {
     for speedup in speedups { round.push(:speed_up(member, speedup)) }
   }
@@ -73,6 +74,7 @@ fn run_trial(options: Options, members: [Member], treatment: Treatment) -> Outco
 fn title(treatment: Treatment, members: [Member]) -> Text {
   match treatment {
     :control => "control"
+    :placebo => "placebo"
     :speed_up(member, speedup) => "{members[member].name} in {speedup}% less time"
   }
 }

@@ -1,7 +1,8 @@
-test "a round has two control runs and each speedup of each candidate" (seed: u32) {
+test "a round has two control runs, a placebo and each speedup of each candidate" (seed: u32) {
   var rng = random.new(seed)
   round = plan_round([0, 2], [10, 50], edit rng)
-  expect round.size == 6
+  expect round.size == 7
+  expect round.has(:placebo)
   expect round.count(treatment => treatment is :control) == 2
   expect round.has(:speed_up(each(0, 2), each(10, 50)))
 }

@@ -24,8 +24,10 @@ pub type Pacer {
   pub readonly speedup: Speedup,
   pub readonly is_pausing: Bool = false,
   pub readonly paused: Size = 0,
-  // The part of `paused` that ended with the chosen process idle.
-  pub readonly paused_while_idle: Size = 0,
+  paused_while_idle: Size = 0,  // The part of `paused` that ended with the chosen process idle.
+  // Stays on while the process is idle, so that an unfinished pause goes on at the start of its
+  // next burst. Otherwise pauses drift to the ends of bursts, where they're most often wasted.
+  is_repaying: Bool = false,
   seen_running: Size = 0,
   first_cpu: Micros,
   latest_cpu: Micros,
@@ -67,6 +69,10 @@ pub fn Pacer.observe(edit self, elapsed: Micros, activity: Activity) {
   @latest_cpu = max(@latest_cpu, activity.cpu)
 
   owed = @running_time() * @speedup / 100 - @paused
-  worth_pausing = if @is_pausing { owed > 0 } else { owed >= shortest_pause }
-  @is_pausing = activity.is_running and worth_pausing
+  @is_repaying = if @is_repaying { owed > 0 } else { owed >= shortest_pause }
+  @is_pausing = activity.is_running and @is_repaying
 }
+
+// Returns true if over a fifth of the pausing came too late, because the process runs in bursts
+// that last only a few looks. The gain is then understated.
+pub fn Pacer.has_missed_bursts(self) -> Bool { 5 * @paused_while_idle > @paused }

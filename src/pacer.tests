@@ -31,6 +31,16 @@ test "waiting for a CPU isn't running time" {
   expect paused_ms(50, busy_ms: 10, cpu_percent: 20) is 100..=110
 }
 
+test "bursts that are too short to follow are noticed" {
+  (looks_per_burst, is_missed) = each((1, true), (3, true), (10, false), (100, false))
+  var pacer = Pacer.new(50, cpu: 0)
+  for look in 0..10_000 {
+    pacer.observe(100, Activity { cpu: look * 50, is_running: look / looks_per_burst % 2 == 0 })
+  }
+
+  expect pacer.has_missed_bursts() == is_missed
+}
+
 test "a pause that ran long is made up for" {
   var pacer = Pacer.new(50, cpu: 0)
   pacer.observe(2000, Activity { cpu: 0, is_running: true })

@@ -6,6 +6,9 @@ import ./trial { per_second }
 
 const longest_bar = 30
 
+// Pausing always has some cost, and an error below this percentage isn't worth a caution.
+const tolerable_error = 5.0
+
 pub fn text(analysis: Analysis) -> Text {
   baseline = analysis.baseline
   variation = baseline.variation_percent()
@@ -92,9 +95,33 @@ pub fn remarks(analysis: Analysis) -> List<Text> {
   range = "{per_second(analysis.baseline.slowest())} to {per_second(analysis.baseline.fastest())}"
   lines.push("Control runs ranged from {range} jobs/s, so a change has to exceed that spread.")
 
+  if placebo_caution(analysis) is some(caution) { lines.push(caution) }
+
+  for curve in analysis.curves {
+    if curve.has_short_bursts {
+      lines.push(
+        "Caution: {curve.process} runs in bursts too short to follow, so its gain is understated."
+      )
+    }
+  }
+
   if analysis.discarded > 0 {
     lines.push("Discarded: {analysis.discarded.with_noun("trial", "trials")}.")
   }
 
   lines
+}
+
+fn placebo_caution(analysis: Analysis) -> Text? {
+  estimate = analysis.placebo.estimate
+    else return "Caution: too few placebo runs were kept to check the method."
+  error = analysis.baseline.gain_percent(estimate.rate)
+  if error.abs() < tolerable_error { return none }
+
+  shown = "Caution: pausing every process should change nothing, but showed {verdict_text(analysis.baseline, analysis.placebo)}."
+  match estimate.verdict {
+    :no_clear_effect => none
+    :gain => "{shown} A timer, a disk or an unlisted process goes on during pauses, so gains may be overstated."
+    :loss => "{shown} Pausing is costly here, so gains may be understated."
+  }
 }

@@ -24,3 +24,34 @@ test "no process is recommended on an unclear gain" {
   expect remarks(analyzed)[0] == "No process showed a clear gain."
   expect not text(analyzed).contains("█")
 }
+
+test "a process whose bursts were mostly missed gets a caution" {
+  measured = trial.Measurement {
+    jobs: 100,
+    elapsed: 2_000_000,
+    delay: 1_000_000,
+    missed_bursts: true,
+  }
+
+  missed = trial.Record { treatment: :speed_up(0, 50), outcome: :kept(measured) }
+  count = each(1, 2)
+  records = all_kept(:control, [90, 100, 110])
+    + all_kept(:speed_up(0, 50), [100])
+    + List.filled(count, missed)
+  analyzed = analysis.analyze(records, [(0, "api")], [50]) else panic("three controls")
+  expect text(analyzed).contains("Caution: api runs in bursts too short") == (count == 2)
+}
+
+fn caution_for(controls: [Size], placebos: [Size]) -> Text {
+  records = all_kept(:control, controls) + all_kept(:placebo, placebos)
+  analyzed = analysis.analyze(records, [], []) else panic("three controls")
+  placebo_caution(analyzed) else ""
+}
+
+test "a placebo that shows a clear and sizable change gets a caution" {
+  expect caution_for([100, 100, 100], [180, 180]).contains("showed +80.0%. A timer")
+  expect caution_for([100, 100, 100], [80, 80]).contains("showed -20.0%. Pausing is costly")
+  expect caution_for([100, 100, 100], [100]).contains("too few placebo runs")
+  expect caution_for([100, 100, 100], [97, 97]) == ""
+  expect caution_for([80, 100, 120], [120, 120]) == ""
+}

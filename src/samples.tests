@@ -19,6 +19,7 @@ pub fn all_kept(treatment: Treatment, jobs_per_second: [Size]) -> List<Record> {
 // The worker is the bottleneck, the api gains nothing, and one of its trials was discarded.
 pub fn two_processes() -> Analysis {
   records = all_kept(:control, [103, 98, 100])
+    + all_kept(:placebo, [99, 101])
     + all_kept(:speed_up(0, 25), [104, 102])
     + [kept(:speed_up(0, 50), 100), discarded(:speed_up(0, 50))]
     + all_kept(:speed_up(0, 75), [90, 92])

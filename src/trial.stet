@@ -1,6 +1,6 @@
 // Measures a running workload once, with or without pauses.
 import clock { Timer }
-import ./pacer { Pacer, Speedup }
+import ./pacer { Activity, Pacer, Speedup }
 import ./pauses { Micros, Span }
 import ./roster { Death, Roster }
 import ./workload { Member, Workload }
@@ -11,7 +11,12 @@ const roster_interval = 20ms
 // After a longer gap between looks, as from Ctrl-Z, the pauses no longer follow the running time.
 const longest_gap = 500ms
 
-pub type Treatment = control | speed_up(member: Size, speedup: Speedup)
+pub type Treatment =
+  | control
+  | speed_up(member: Size, speedup: Speedup)
+  // Pauses every member, for half of the time. That imitates no speedup, so any change that it
+  // shows is the method's own error on this workload.
+  | placebo
 
 pub data Timing {
   patience: Duration,  // How long the workload may go without completing a job.
@@ -19,7 +24,7 @@ pub data Timing {
   length: Duration,
 }
 
-pub data Measurement { jobs: Size, elapsed: Micros, delay: Micros }
+pub data Measurement { jobs: Size, elapsed: Micros, delay: Micros, missed_bursts: Bool = false }
   where jobs > 0 and delay < elapsed
 
 // Jobs per million seconds, so that rates can be compared exactly.
@@ -48,7 +53,7 @@ pub data Record { treatment: Treatment, outcome: Outcome }
 pub data Interrupted {}
 
 type Trial {
-  watched: Size,
+  watched: Size?,
   partners: List<Size>,
   pacer: Pacer,
   roster: Roster,
@@ -61,16 +66,24 @@ type Trial {
   jobs: Size = 0,
 }
 
+table is_paused_in(treatment: Treatment, member: Size) -> Bool {
+  :control             | _ => false
+  :speed_up(chosen, _) | _ => member != chosen
+  :placebo             | _ => true
+}
+
 fn partners_of(treatment: Treatment, member_count: Size) -> List<Size> {
   // A control run pauses nobody, and a speedup pauses all but the chosen process.
-  claim every member: Size {
-    result.has(member)
-      == (treatment is :speed_up(chosen, _) and member != chosen and member < member_count)
+  claim if treatment is :control { result.is_empty() }
+  claim if treatment is :speed_up(chosen, _) {
+    every member: Size {
+      result.has(member) == (member != chosen and member < member_count)
+    }
   }
 
   var partners = List<Size>()
   for member in 0..member_count {
-    if treatment is :speed_up(chosen, _) and member != chosen { partners.push(member) }
+    if is_paused_in(treatment, member) { partners.push(member) }
   }
 
   partners
@@ -97,8 +110,9 @@ fn run_trial<W: Workload>(
   wait_for_first_job(edit workload, members, timing.patience)
 
   // A control run is watched too, so that it bears the cost of being looked at.
-  (watched, speedup): (Size, Speedup) = match treatment {
+  (watched, speedup): (Size?, Speedup) = match treatment {
     :control => (0, 0)
+    :placebo => (none, 50)
     :speed_up(member, percent) => (member, percent)
   }
 
@@ -106,7 +120,7 @@ fn run_trial<W: Workload>(
   var trial = Trial {
     watched,
     partners: partners_of(treatment, members.size),
-    pacer: Pacer.new(speedup, workload.activity(watched).cpu),
+    pacer: Pacer.new(speedup, activity_of(workload, watched).cpu),
     roster: Roster.begin(edit workload, members),
     roster_checked: start,
     now: start,
@@ -127,7 +141,18 @@ fn run_trial<W: Workload>(
   elapsed = trial.now - from
   delay = pauses.delay_within(trial.pauses, Span { from, to: trial.now })
   if delay == elapsed { fail Discard.always_paused }
-  Measurement { jobs: trial.jobs - earlier_jobs, elapsed, delay }
+  Measurement {
+    jobs: trial.jobs - earlier_jobs,
+    elapsed,
+    delay,
+    missed_bursts: trial.pacer.has_missed_bursts(),
+  }
+}
+
+// A placebo watches no member, and is paced as if by one that never stops running.
+fn activity_of<W: Workload>(workload: W, watched: Size?) -> Activity {
+  member = watched else return Activity { cpu: Clock.monotonic_micros(), is_running: true }
+  workload.activity(member)
 }
 
 fn wait_for(time: Duration) {
@@ -170,7 +195,7 @@ fn Trial.look<W: Workload>(edit self, edit workload: W) {
   before = replace(edit @now, Clock.monotonic_micros())
   if @now - before > longest_gap.micros() { fail Discard.held_up }
 
-  @pacer.observe(@now - before, workload.activity(@watched))
+  @pacer.observe(@now - before, activity_of(workload, @watched))
   if @pacer.is_pausing { @pause_partners(edit workload) } else { @resume_partners(edit workload) }
 }
 

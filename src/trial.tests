@@ -27,6 +27,13 @@ test "the prediction is within 3% of what a real speedup gives" {
   expect (predicted / truth - 1).abs() < 0.03
 }
 
+test "a placebo pauses every member, and predicts no change" {
+  var workload = Simulated.new([20, 30], 1)
+  measured = run(edit workload, :placebo)
+  expect measured.elapsed - measured.delay == measured.jobs * 50_000
+  expect 100 * measured.delay / measured.elapsed is 49..=50
+}
+
 test "a control run pauses nothing" {
   var workload = Simulated.new([20, 30], 1)
   expect run(edit workload, :control) == Measurement { jobs: 61, elapsed: 3_050_000, delay: 0 }

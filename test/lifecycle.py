@@ -2,8 +2,9 @@
 """Checks who is paused, and that no process outlives the tool, however it ends."""
 import signal
 import subprocess
+import time
 
-from harness import command_line, fresh_folder, pids_in, stage, state_of, wait_until, whatif
+from harness import command_line, fresh_folder, pids_in, stage, state_of, wait_until
 
 CHOSEN = "echo $$ >> chosen; exec " + stage("20 a b --in-flight 8")
 
@@ -20,13 +21,26 @@ def survivors():
 
 
 def are_partners_paused():
-    assert all(state_of(pid) != "T" for pid in pids_in("chosen"))
     return [state_of(pid) for pid in pids_in("partners")[-3:]] == ["T"] * 3
 
 
 with fresh_folder():
-    whatif(OPTIONS + " --rounds 2 --trial 100ms", chosen=CHOSEN, partner=PARTNER)
-    assert len(pids_in("chosen")) == 6 and not survivors()
+    tool = subprocess.Popen(
+        command_line(OPTIONS + " --rounds 2 --trial 500ms", chosen=CHOSEN, partner=PARTNER),
+        stderr=subprocess.PIPE,
+        text=True,
+    )
+    seen_paused = set()
+    while tool.poll() is None:
+        seen_paused.update(pid for pid in pids_in("chosen") + pids_in("partners") if state_of(pid) == "T")
+        time.sleep(0.002)
+
+    trials = [line for line in tool.stderr if line.startswith("[")]
+    assert tool.returncode == 0 and len(trials) == 8 and not survivors(), trials
+    for at, trial in enumerate(trials):
+        assert (pids_in("chosen")[at] in seen_paused) == ("placebo" in trial), trial
+        for pid in pids_in("partners")[3 * at : 3 * at + 3]:
+            assert (pid in seen_paused) == ("control" not in trial), trial
 
 for ending in [signal.SIGINT, signal.SIGTERM, signal.SIGHUP, signal.SIGKILL]:
     with fresh_folder():

@@ -1,8 +1,11 @@
 #!/usr/bin/env python3
-"""Checks that the bottleneck of a real workload is found.
+"""Checks that the bottleneck of a real workload is found, and that a false gain is cautioned.
 
 The effect is huge so that it shows on a busy machine too. slow/accuracy.py measures the error.
 """
+import shlex
+import sys
+
 from harness import rates_in, stage, whatif
 
 result = whatif(
@@ -13,3 +16,18 @@ result = whatif(
 rates = rates_in(result.stdout)
 assert rates["heavy", "90%"] > 1.25 * rates["(control)", "-"]
 assert rates["heavy", "90%"] > 1.25 * rates["light", "90%"]
+
+# A timer sets this workload's pace, and pausing can't hold a timer back. It counts its jobs by
+# rewriting a number.
+PACED = """
+import itertools, pathlib, time
+for count in itertools.count(1):
+    time.sleep(0.1)
+    pathlib.Path("count").write_text(str(count))
+"""
+result = whatif(
+    "--job-counter count --only idle -s 50 --trial 1s --warm-up 0s",
+    paced=shlex.join([sys.executable, "-c", PACED]),
+    idle="sleep 600",
+)
+assert "gains may be overstated" in result.stdout
