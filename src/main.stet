@@ -3,6 +3,7 @@ import cli
 import io
 import sockets { Signals }
 import ./analysis
+import ./chart
 import ./experiment
 import ./options { Options }
 import ./procfs
@@ -22,7 +23,11 @@ fn run(given: Options) -> u8 {
   )
 
   // After Ctrl-C, this still shows what the completed trials found.
-  as_cleanup(() => io.write_stdout(report.text(analyzed)))
+  as_cleanup(() => {
+    io.write_stdout(report.text(analyzed))
+    if given.svg is some(file) { io.save(file.path(), chart.svg(analyzed)) }
+  })
+
   0
 }
 

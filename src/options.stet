@@ -22,6 +22,7 @@ pub data Options {
   trial: Length = 2s,       // how long each trial counts jobs
   warm_up: WarmUp = 1s,     // how long it runs between the first job and that
   patience: Length = 30s,   // how long to wait for a job
+  svg: cli.File?,           // also save the chart as a picture
 }
 
 pub Options is cli.Cli {

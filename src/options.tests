@@ -6,6 +6,7 @@ fn defaults() -> Options {
     only: [],
     helpers: [],
     speedup: [],
+    svg: none,
   }
 }
 

@@ -5,17 +5,19 @@ The effect is huge so that it shows on a busy machine too. slow/accuracy.py meas
 """
 import shlex
 import sys
+from xml.etree import ElementTree
 
 from harness import rates_in, stage, whatif
 
 result = whatif(
-    "--job-log jobs -s 90 --trial 1s --warm-up 200ms",
+    "--job-log jobs -s 90 --trial 1s --warm-up 200ms --svg chart.svg",
     light=stage("2 a b --in-flight 8"),
     heavy=stage("40 b a --log jobs"),
 )
 rates = rates_in(result.stdout)
 assert rates["heavy", "90%"] > 1.25 * rates["(control)", "-"]
 assert rates["heavy", "90%"] > 1.25 * rates["light", "90%"]
+assert {"light", "heavy"} <= set(ElementTree.parse("chart.svg").getroot().itertext())
 
 # A timer sets this workload's pace, and pausing can't hold a timer back. It counts its jobs by
 # rewriting a number.
