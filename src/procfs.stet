@@ -13,6 +13,7 @@ pub data Process {
   name: Text,
   parent: Int,
   group: Int,
+  threads: Int,
   cpu: Micros,       // Includes all its threads, and the children that it has waited for.
   is_running: Bool,  // On a CPU or waiting for one.
   has_ended: Bool,   // Still listed, but only because its parent hasn't waited for it.
@@ -25,6 +26,7 @@ fn parse_stat(line: [u8]) -> Process? {
   (pid, some(name)) = head.cut('(') else return none
   fields = tail.words().list()
   state = try fields.first()
+  threads = try field(fields, 20)
 
   var ticks = 0
   for number in 14..=17 { ticks = try ticks.checked_add(try field(fields, number)) }
@@ -34,10 +36,11 @@ fn parse_stat(line: [u8]) -> Process? {
     name: name.utf8_lossy(),
     parent: try field(fields, 4),
     group: try field(fields, 5),
+    threads,
     cpu: try Micros.of(try ticks.checked_mul(micros_per_tick)),
     is_running: state == "R",
     // A process whose first thread has exited shows as a zombie while the others go on.
-    has_ended: (state == "Z" or state == "X") and (try field(fields, 20)) <= 1,
+    has_ended: (state == "Z" or state == "X") and threads <= 1,
   }
 }
 
@@ -73,6 +76,13 @@ fn threads_of(pid: Int) -> List<Text> {
   }
 }
 
+// Tries the newest threads first, since one that was started for a single job is soon gone.
+fn has_running_thread(pid: Int) -> Bool {
+  threads_of(pid)
+    .reversed()
+    .any(thread => read_stat("/proc/{pid}/task/{thread}/stat")?.is_running == true)
+}
+
 // Returns the process `root` and all its descendants. One that starts or ends meanwhile may be
 // missed, and so may its siblings, so ask `is_alive` before concluding that one is gone.
 pub fn family(root: Int) -> List<Process> {
@@ -82,14 +92,12 @@ pub fn family(root: Int) -> List<Process> {
     var process = find(pid) else continue
 
     for thread in threads_of(pid) {
-      if not process.is_running and thread.to_int() != pid {
-        process.is_running = read_stat("/proc/{pid}/task/{thread}/stat")?.is_running == true
-      }
-
       children = read_if_present("/proc/{pid}/task/{thread}/children") else continue
       waiting.append(children.words().filter_map(word => word.to_int()))
     }
 
+    // This goes stale quickest, so it's read last.
+    if process.threads > 1 { process.is_running = has_running_thread(pid) }
     found.push(process)
   }
 

@@ -11,6 +11,7 @@ test "a stat line is read, whatever the process calls itself" {
     name,
     parent: 7,
     group: 8,
+    threads: 1,
     cpu: 1_270_000,
     is_running: true,
     has_ended: false,

@@ -99,6 +99,7 @@ pub Simulated is Workload {
         name: "process{pid}",
         parent: 0,
         group: 0,
+        threads: 1,
         cpu: 0,
         is_running: false,
         has_ended: false,
