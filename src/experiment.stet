@@ -1,10 +1,11 @@
 // Runs all the trials, each on a workload that's started afresh.
 import io
 import random
+import tasks
 import ./local { LocalWorkload }
 import ./options { Options }
 import ./pacer { Speedup }
-import ./trial { Discard, Interrupted, Outcome, Record, Treatment }
+import ./trial { Discard, Outcome, Record, Treatment }
 import ./workload { Member }
 
 // Every gain is judged against the control runs, so there are more of them than of any other trial.
@@ -35,7 +36,11 @@ pub fn run(options: Options) -> List<Record> {
   for _ in 0..options.rounds {
     round = plan_round(options.candidates(), options.speedups(), edit rng)
     for treatment in round {
-      outcome = run_trial(options, members, treatment) else return records
+      outcome = run_trial(options, members, treatment) catch e {
+        // After Ctrl-C, whichever call comes next fails.
+        if tasks.is_canceled() { return records } else { fail e }
+      }
+
       records.push(Record { treatment, outcome })
 
       position = "{records.size}/{i128(options.rounds) * round.size}"
@@ -51,24 +56,15 @@ fn is_broken(records: [Record]) -> Bool {
   records.size >= false_starts and records.all(record => record.outcome is :discarded(_))
 }
 
-// Returns none if it's interrupted.
-fn run_trial(options: Options, members: [Member], treatment: Treatment) -> Outcome? {
+fn run_trial(options: Options, members: [Member], treatment: Treatment) -> Outcome {
   var workload = LocalWorkload.start(members, options.open_job_file())
-  outcome: Outcome? = Outcome.kept(
-    trial.measure(edit workload, members, treatment, options.timing())
-  ) catch e {
-    match e {
-      Discard(reason) => Outcome.discarded(reason)
-      Interrupted(_) => none
-      else => {
-        workload.stop()
-        fail e
-      }
-    }
+  measured = trial.measure(edit workload, members, treatment, options.timing()) catch e {
+    workload.stop()
+    if e is Discard(reason) { return :discarded(reason) } else { fail e }
   }
 
   workload.stop()
-  outcome
+  :kept(measured)
 }
 
 fn title(treatment: Treatment, members: [Member]) -> Text {

@@ -12,15 +12,15 @@ type WarmUp = Duration where it >= 0s, "can't be negative"
 
 // Predicts how many more jobs a workload would complete if one of its processes were faster.
 pub data Options {
-  run: List<(Text, Text)>,  // a process of the workload, as a shell command (give two or more)
+  run: List<(Text, Text)>,  // one of the workload's processes, as a shell command
   job_log: cli.File?,       // a file that gets a line for each completed job
   job_counter: cli.File?,   // or a file that holds the number of completed jobs
-  only: List<Text>,         // try speeding up just this process (repeatable)
+  only: List<Text>,         // try speeding up just this process
   helpers: List<Text>,      // this process starts short-lived ones, whose ends aren't deaths
-  speedup: List<Percent>,   // imagine this much less running time (repeatable; default 25, 50, 75)
+  speedup: List<Percent>,   // imagine this much less running time (25, 50 and 75 by default)
   rounds: Rounds = 3,       // how often to repeat each trial
   trial: Length = 2s,       // how long each trial counts jobs
-  warm_up: WarmUp = 1s,     // how long it runs between the first job and that
+  warm_up: WarmUp = 1s,     // how long after the first job the counting starts
   patience: Length = 30s,   // how long to wait for a job
   svg: cli.File?,           // also save the chart as a picture
 }

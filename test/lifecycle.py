@@ -16,6 +16,12 @@ PARTNER = (
 OPTIONS = "--job-log jobs --only chosen -s 90 --warm-up 0s"
 
 
+def allow_signals():
+    """A script that's run in the background or under nohup starts with these ignored."""
+    for number in [signal.SIGINT, signal.SIGHUP]:
+        signal.signal(number, signal.SIG_DFL)
+
+
 def survivors():
     return [pid for pid in pids_in("chosen") + pids_in("partners") if state_of(pid)]
 
@@ -48,7 +54,7 @@ for ending in [signal.SIGINT, signal.SIGTERM, signal.SIGHUP, signal.SIGKILL]:
         stubborn = "(trap '' TERM; exec sleep 600) & echo $! >> chosen; " + CHOSEN
         tool = subprocess.Popen(
             command_line(OPTIONS + " --rounds 9 --trial 500ms", chosen=stubborn, partner=PARTNER),
-            preexec_fn=lambda: [signal.signal(s, signal.SIG_DFL) for s in (signal.SIGINT, signal.SIGHUP)],
+            preexec_fn=allow_signals,
         )
         try:
             wait_until(are_partners_paused, "all of the partner's processes are paused")
@@ -60,3 +66,17 @@ for ending in [signal.SIGINT, signal.SIGTERM, signal.SIGHUP, signal.SIGKILL]:
         if ending == signal.SIGKILL:
             wait_until(lambda: not survivors(), "the workload has been killed")
         assert not survivors(), ending
+
+# Ctrl-C still shows what the completed trials found.
+with fresh_folder():
+    tool = subprocess.Popen(
+        command_line(OPTIONS + " --rounds 99 --trial 100ms", chosen=CHOSEN, partner=PARTNER),
+        stdout=subprocess.PIPE,
+        stderr=subprocess.PIPE,
+        text=True,
+        preexec_fn=allow_signals,
+    )
+    next(line for line in tool.stderr if line.startswith("[8/"))
+    tool.send_signal(signal.SIGINT)
+    assert "predicted gain" in tool.communicate(timeout=30)[0]
+    assert tool.returncode == -signal.SIGINT and not survivors()
