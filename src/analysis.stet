@@ -45,6 +45,8 @@ fn kept_rates(records: [Record], treatment: Treatment) -> List<Rate> {
 fn median(rates: [Rate]) -> Rate {
   require rates.size > 0
   claim rates.any(rate => rate <= result) and rates.any(rate => rate >= result)
+  claim 2 * rates.count(rate => rate < result) <= rates.size
+  claim 2 * rates.count(rate => rate > result) <= rates.size
 
   in_order = rates.sorted()
   (in_order[(rates.size - 1) / 2] + in_order[rates.size / 2]) / 2

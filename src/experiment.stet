@@ -57,6 +57,11 @@ fn is_broken(records: [Record]) -> Bool {
 }
 
 fn run_trial(options: Options, members: [Member], treatment: Treatment) -> Outcome {
+  // Nobody is paused in a control run, and the chosen process never is.
+  claim before LocalWorkload.pause(_, member) {
+    treatment is :placebo or (treatment is :speed_up(chosen, _) and member != chosen)
+  }
+
   var workload = LocalWorkload.start(members, options.open_job_file())
   measured = trial.measure(edit workload, members, treatment, options.timing()) catch e {
     workload.stop()
