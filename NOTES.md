@@ -12,8 +12,30 @@
 1. The time taken off the clock is the time that was measured with a partner paused, and pauses that
    overlap count once.
 2. Partners are paused in proportion to the chosen process's running time. The chosen process isn't
-   paused, and nothing is paused in a control run.
+   paused in its own trial, and nothing is paused in a control run.
 3. A trial in which a process died or restarted has no part in any prediction.
 4. A gain within the variation of the control runs is reported as no clear effect.
 5. However the tool ends, none of my processes is left frozen or running, and it signals no process
    that it didn't start.
+
+## Other rules
+- A speedup of 30% means 30% less running time. It can be from 1 to 99.
+- A process's running time includes its threads and descendants. It's the smaller of their CPU time
+  and the time that any of them was seen to run, so threads that run side by side count once.
+- A round has two control runs, a placebo and each speedup of each process, in a random order.
+- A trial waits for the first job, warms up with its pauses on, and then counts from one completed
+  job to the first that's completed after `--trial` has passed.
+- Rates are medians. A prediction needs three kept control runs and two kept trials. Discarded trials
+  aren't run again.
+- A command may never end during a trial. Its other processes may end before the first job. With
+  `--helpers` they may end later too, unless they have lasted through the whole warm-up.
+- A trial is also discarded if the count goes back, the log is cut or replaced, no job comes within
+  `--patience`, or the tool itself is held up for over half a second.
+- If the first three trials are all discarded, the tool gives up.
+- A clear drop in the rate is shown as a negative gain.
+- The placebo gets a caution if its change is clear and at least 5%. It doesn't alter any prediction.
+- After a trial, the commands get SIGTERM, and SIGKILL two seconds later. Their standard output is
+  dropped, and their errors go to the tool's.
+- Ctrl-C, SIGTERM and SIGHUP stop the workload and chart the completed trials.
+- The exit code is 0 if there's a chart, 1 if there's none or it couldn't be saved, and 2 for a wrong
+  command line.
