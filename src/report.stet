@@ -1,6 +1,6 @@
 // Shows the predictions as a bar chart in plain text.
 import unicode
-import ./analysis { Analysis, Baseline, Estimate, Finding }
+import ./analysis { Analysis, Baseline, Curve, Estimate, Finding }
 import ./pacer { Speedup }
 import ./trial { per_second }
 
@@ -95,6 +95,10 @@ pub fn remarks(analysis: Analysis) -> List<Text> {
   range = "{per_second(analysis.baseline.slowest())} to {per_second(analysis.baseline.fastest())}"
   lines.push("Control runs ranged from {range} jobs/s, so a change has to exceed that spread.")
 
+  if analysis.curves.any(has_loss) {
+    lines.push("A negative gain is usually just the cost of the pausing itself.")
+  }
+
   if placebo_caution(analysis) is some(caution) { lines.push(caution) }
 
   for curve in analysis.curves {
@@ -110,6 +114,10 @@ pub fn remarks(analysis: Analysis) -> List<Text> {
   }
 
   lines
+}
+
+fn has_loss(curve: Curve) -> Bool {
+  curve.predictions.any(prediction => prediction.finding.estimate?.verdict == :loss)
 }
 
 fn placebo_caution(analysis: Analysis) -> Text? {

@@ -13,6 +13,7 @@ test "the chart shows each verdict beside the control runs" {
 
     Largest gain: 50.0% more jobs if worker needed 50% less running time.
     Control runs ranged from 98.0 to 103.0 jobs/s, so a change has to exceed that spread.
+    A negative gain is usually just the cost of the pausing itself.
     Discarded: 1 trial.
 
     """
