@@ -46,7 +46,11 @@ pub fn Roster.check<W: Workload>(edit self, edit workload: W) {
   }
 
   for id, resident in @required {
-    if not workload.is_alive(id) { fail Death.process_ended(resident.member, resident.process) }
+    if workload.is_alive(id) { continue }
+
+    // A command that has ended since its survey takes its processes with it, and is the real cause.
+    check_commands(edit workload, @members)
+    fail Death.process_ended(resident.member, resident.process)
   }
 }
 

@@ -29,6 +29,7 @@ pub data Simulated {
   paused_ms: Int = 0,
   paused_ms_by_job: List<Int> = [],  // What that was when each job was reported.
   look_lag: Duration = 0s,
+  survey_lag: Duration = 0s,  // How old a survey's answer is when it arrives.
   stalls_at_ms: Int? = none,
   count_resets_at_ms: Int? = none,
 }
@@ -58,6 +59,11 @@ fn Simulated.catch_up(edit self) {
       if works { @work(at) }
     }
   }
+}
+
+fn Simulated.pass(edit self, time: Duration) {
+  if time > 0s { _ = Timer.sleep(time) }
+  @catch_up()
 }
 
 fn Simulated.work(edit self, at: Int) {
@@ -106,6 +112,7 @@ pub Simulated is Workload {
       })
     }
 
+    @pass(@survey_lag)
     processes
   }
 

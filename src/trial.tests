@@ -79,6 +79,14 @@ test "a trial is discarded if a command ends, at any point" {
   )
 }
 
+test "a command that ends just after it was surveyed isn't taken for one of its helpers" {
+  end_ms = each(200..230)
+  lives: List<Life> = [Life { stage: 1, to_ms: end_ms }]
+  var workload = Simulated { ..Simulated.new([20, 30], 1), lives, survey_lag: 2ms }
+  workload.stages[1].command_ends_at_ms = end_ms
+  expect run(edit workload, :control) fails Discard.death(:command_ended("stage1"))
+}
+
 test "a trial is discarded if a supervisor restarts its child, even at the last moment" {
   var undisturbed = Simulated.new([20, 30], 1)
   _ = run(edit undisturbed, :control)

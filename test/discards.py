@@ -26,7 +26,7 @@ def expect_all_discarded(reason, options="", **commands):
 
 
 expect_all_discarded("last exited", first=FIRST, last="exit 3")
-expect_all_discarded("last exited", first=FIRST, last=f"{LAST} & {CRASH}")
+expect_all_discarded("last exited", first=FIRST, last=f"{LAST} & exec {CRASH}")
 expect_all_discarded("no job", "--patience 200ms", first=FIRST, last="sleep 600")
 
 # The command lives on, and restarts its child.
