@@ -19,6 +19,9 @@ pub data Stage {
 // A process that a stage's command starts. Its pid is its position in the list.
 pub data Life { stage: Int, from_ms: Int = 0, to_ms: Int = Int.max_value() }
 
+// How long this program is held up on each side of the moment when a signal takes effect.
+pub data SignalLag { before: Duration = 0s, after: Duration = 0s }
+
 pub data Simulated {
   stages: List<Stage>,
   lives: List<Life> = [],
@@ -30,6 +33,8 @@ pub data Simulated {
   paused_ms_by_job: List<Int> = [],  // What that was when each job was reported.
   look_lag: Duration = 0s,
   survey_lag: Duration = 0s,  // How old a survey's answer is when it arrives.
+  pause_lag: SignalLag = SignalLag {},
+  resume_lag: SignalLag = SignalLag {},
   stalls_at_ms: Int? = none,
   count_resets_at_ms: Int? = none,
 }
@@ -83,14 +88,16 @@ pub Simulated is Workload {
   }
 
   fn pause(edit self, member: Size) {
-    @catch_up()
+    @pass(@pause_lag.before)
     @stages[member].is_paused = true
     @stages[member].pause_count += 1
+    @pass(@pause_lag.after)
   }
 
   fn resume(edit self, member: Size) {
-    @catch_up()
+    @pass(@resume_lag.before)
     @stages[member].is_paused = false
+    @pass(@resume_lag.after)
   }
 
   fn survey(edit self, member: Size) -> List<Process>? {

@@ -1,4 +1,4 @@
-import ./simulated { Life, Simulated }
+import ./simulated { Life, SignalLag, Simulated }
 
 const timing = Timing { patience: 1s, warm_up: 500ms, length: 3s }
 
@@ -47,13 +47,46 @@ test "only the partners are paused, and they're running again at the end" {
   expect workload.stages.all(stage => not stage.is_paused)
 }
 
+// Returns how long at least one stage really stood still while the measured jobs were counted.
+fn true_delay(workload: Simulated, measured: Measurement) -> Int {
+  by_job = workload.paused_ms_by_job
+  last = by_job.size - 1
+  1000 * (by_job[last] - by_job[last - measured.jobs])
+}
+
 test "the delay is the time that partners really stood still, even if looks come late" {
   var workload = Simulated { ..Simulated.new([20, 30, 10], 4), look_lag: each(0ms, 7ms) }
   measured = run(edit workload, :speed_up(1, 50))
+  expect measured.delay == true_delay(workload, measured)
+}
 
-  by_job = workload.paused_ms_by_job
-  last = by_job.size - 1
-  expect measured.delay == 1000 * (by_job[last] - by_job[last - measured.jobs])
+test "pauses that begin and end at different moments are subtracted exactly, and once" {
+  var workload = Simulated {
+    ..Simulated.new([20, 30, 10, 10], 4),
+    pause_lag: SignalLag { before: each(0ms, 1ms, 3ms) },
+    resume_lag: SignalLag { after: each(0ms, 1ms, 3ms) },
+  }
+
+  measured = run(edit workload, each(Treatment.placebo, :speed_up(1, 50), :speed_up(0, 20)))
+  expect measured.delay > 0
+  expect measured.delay == true_delay(workload, measured)
+}
+
+type LagMs = Int where 0 <= it <= 4
+
+test "time in which every partner ran is never subtracted, however signals are held up" (
+  lags_ms: [LagMs; 4],
+  speedup: Speedup,
+) {
+  lags = lags_ms.map(ms => Duration.from_ms(ms))
+  var workload = Simulated {
+    ..Simulated.new([20, 30, 10], 4),
+    pause_lag: SignalLag { before: lags[0], after: lags[1] },
+    resume_lag: SignalLag { before: lags[2], after: lags[3] },
+  }
+
+  measured = run(edit workload, :speed_up(1, speedup))
+  expect measured.delay <= true_delay(workload, measured)
 }
 
 test "a workload that never starts, or stalls, is discarded" {
