@@ -62,6 +62,24 @@ fn run_trial(options: Options, members: [Member], treatment: Treatment) -> Outco
     treatment is :placebo or (treatment is :speed_up(chosen, _) and member != chosen)
   }
 
+  // A speedup is paced by looks at the chosen process, and at the share that was asked for.
+  claim before LocalWorkload.activity(_, member) {
+    if treatment is :speed_up(chosen, _) { member == chosen }
+  }
+
+  claim before pacer.Pacer.new(share, _) {
+    if treatment is :speed_up(_, speedup) { share == speedup }
+  }
+
+  claim before pacer.Pacer.observe(_, _, seen) {
+    if treatment is :speed_up(_, _) { last LocalWorkload.activity returned seen }
+  }
+
+  // Nobody is paused unless the pacer has just said so.
+  claim before LocalWorkload.pause {
+    last pacer.Pacer.observe(paced, _, _) returned _ and paced.is_pausing
+  }
+
   var workload = LocalWorkload.start(members, options.open_job_file())
   measured = trial.measure(edit workload, members, treatment, options.timing()) catch e {
     workload.stop()

@@ -20,6 +20,29 @@ pub data Activity {
   is_running: Bool,  // Whether any of its threads is on a CPU or waiting for one.
 }
 
+// What a look saw, and the time since the one before it.
+pub data Look { elapsed: Micros, activity: Activity }
+
+spec fn time_seen_running(looks: [Look]) -> Int {
+  looks.sum(look => if look.activity.is_running { look.elapsed } else { 0 })
+}
+
+spec fn highest_cpu(first_cpu: Int, looks: [Look]) -> Int {
+  last = looks.last() else return first_cpu
+  max(highest_cpu(first_cpu, looks[..looks.size - 1]), last.activity.cpu)
+}
+
+// The running time that the looks show: the time that the process was seen to run, or the CPU time
+// that it has gained if that's smaller, allowing 20 ms for /proc's rounding.
+pub spec fn running_time_in(first_cpu: Int, looks: [Look]) -> Int {
+  min(time_seen_running(looks), highest_cpu(first_cpu, looks) - first_cpu + 20_000)
+}
+
+spec fn longest_look(looks: [Look]) -> Int {
+  last = looks.last() else return 0
+  max(longest_look(looks[..looks.size - 1]), last.elapsed)
+}
+
 pub type Pacer {
   pub readonly speedup: Speedup,
   pub readonly is_pausing: Bool = false,
@@ -29,34 +52,43 @@ pub type Pacer {
   // next burst. Otherwise pauses drift to the ends of bursts, where they're most often wasted.
   is_repaying: Bool = false,
   seen_running: Size = 0,
-  first_cpu: Micros,
+  pub readonly first_cpu: Micros,
   latest_cpu: Micros,
+  pub readonly looks: ProofOnly<List<Look>> = proof_only([]),
 }
+  claim @seen_running == time_seen_running(@looks)
+  claim @latest_cpu == highest_cpu(@first_cpu, @looks)
+
+  // A pause starts or goes on only if the share isn't used up.
+  claim if @is_pausing {
+    100 * @paused < @speedup * running_time_in(@first_cpu, @looks)
+  }
+
+  // So however the process behaves, the pauses never exceed their share by more than one look.
+  claim 100 * (@paused - longest_look(@looks)) <= @speedup * running_time_in(@first_cpu, @looks)
 
 pub fn Pacer.new(speedup: Speedup, cpu: Micros) -> Pacer {
+  claim result.speedup == speedup and result.first_cpu == cpu
+  claim result.looks.is_empty() and result.paused == 0 and not result.is_pausing
+
   Pacer { speedup, first_cpu: cpu, latest_cpu: cpu }
 }
 
-// Each measure alone can be too high. CPU time counts threads that run side by side twice, and
-// being seen to run includes waiting for a CPU.
-fn Pacer.running_time(self) -> Int { min(@seen_running, @latest_cpu - @first_cpu + cpu_rounding) }
-
 // Takes in a look at the chosen process, `elapsed` after the last one, and sets `is_pausing`.
 pub fn Pacer.observe(edit self, elapsed: Micros, activity: Activity) {
-  claim @speedup == old @speedup
+  claim @speedup == old @speedup and @first_cpu == old @first_cpu
+  claim @looks == old @looks + [Look { elapsed, activity }]
   claim @paused == old @paused + (if old @is_pausing { elapsed } else { 0 })
 
-  // A pause starts or goes on only while the process runs, and only if its share isn't used up.
+  // A pause starts or goes on only while the process runs.
   claim if @is_pausing { activity.is_running and @speedup > 0 }
-  claim if @is_pausing { 100 * @paused < @speedup * @seen_running }
-  claim if @is_pausing {
-    100 * @paused < @speedup * (@latest_cpu - @first_cpu + 20_000)
-  }
 
   // The pauses don't fall more than a millisecond behind while it runs.
   claim if activity.is_running and not @is_pausing {
-    100 * (@paused + 1000) > @speedup * min(@seen_running, @latest_cpu - @first_cpu + 20_000)
+    100 * (@paused + 1000) > @speedup * running_time_in(@first_cpu, @looks)
   }
+
+  @looks = proof_only(@looks + [Look { elapsed, activity }])
 
   if @is_pausing {
     @paused += elapsed
@@ -68,7 +100,10 @@ pub fn Pacer.observe(edit self, elapsed: Micros, activity: Activity) {
   // The total dips for a moment when a helper exits, until its time passes to its parent.
   @latest_cpu = max(@latest_cpu, activity.cpu)
 
-  owed = @running_time() * @speedup / 100 - @paused
+  // Each measure alone can be too high. CPU time counts threads that run side by side twice, and
+  // being seen to run includes waiting for a CPU.
+  running_time = min(@seen_running, @latest_cpu - @first_cpu + cpu_rounding)
+  owed = running_time * @speedup / 100 - @paused
   @is_repaying = if @is_repaying { owed > 0 } else { owed >= shortest_pause }
   @is_pausing = activity.is_running and @is_repaying
 }

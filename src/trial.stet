@@ -183,6 +183,16 @@ fn Trial.run_to_next_job<W: Workload>(edit self, edit workload: W, patience: Dur
 }
 
 fn Trial.look<W: Workload>(edit self, edit workload: W) {
+  // The pacer is given each stretch of time once, and all the partners then do as it says.
+  claim if succeeds {
+    @pacer.looks.size == old @pacer.looks.size + 1
+      and @pacer.looks.last()?.elapsed == @now - old @now
+  }
+
+  claim if succeeds {
+    @paused_at.size == if @pacer.is_pausing { @partners.size } else { 0 }
+  }
+
   wait_for(look_interval)
 
   if @now - @roster_checked >= roster_interval.micros() {
