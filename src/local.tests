@@ -1,0 +1,152 @@
+// These tests run one member on a made-up machine, where a process can change at an exact moment.
+import exec { FakeChildren, FakeExec, FakeStreams, Script, Scripts }
+import system { FakeDisk }
+import unix { Children, FakeProcess }
+
+with Fs, Disk, FileInfo, FileControl = FakeDisk.new()
+with Exec, Scripts = FakeExec.new(), Net = FakeStreams.new(), Children = FakeChildren.new()
+with unix.Process, ProcessControl = FakeProcess.new()
+
+const keeper = 100
+const shell = unix.first_child_pid
+
+data Task {
+  parent: Int,
+  group: Int,
+  start_time: Int = 1,
+  ticks: Int = 0,
+  is_running: Bool = false,
+  is_stopped: Bool = false,
+  signals: List<SignalKind> = [],
+}
+
+data Machine { tasks: Map<Int, Task> }
+
+// Adds the keeper and the shell to `others`, and starts a member that has them.
+fn start_among(others: [(Int, Task)]) -> (Machine, LocalWorkload) {
+  var machine = Machine { tasks: Map.of_pairs(copy others) }
+  machine.tasks[keeper] = Task { parent: unix.Process.pid(), group: keeper }
+  machine.tasks[shell] = Task { parent: keeper, group: shell }
+  machine.publish()
+
+  Exec.register("/bin/sh", Script { steps: [:sleep(1h)] })
+  members: List<Member> = [Member { name: "api", command: "serve" }]
+  (machine, LocalWorkload.start(members, JobFile.open("jobs", :log)))
+}
+
+// Shows the machine's processes in /proc.
+fn Machine.publish(self) {
+  io.remove_tree("/proc")
+  ProcessControl.live_pids = @tasks.keys()
+  for pid, task in @tasks {
+    ProcessControl.start_times[pid] = task.start_time
+    state = if task.is_running { "R" } else { "S" }
+    io.make_folders("/proc/{pid}/task/{pid}")
+    io.save(
+      "/proc/{pid}/stat",
+      "{pid} (app) {state} {task.parent} {task.group} 0 0 0 0 0 0 0 0 {task.ticks} 0 0 0 0 0 1 0 {task.start_time}",
+    )
+    list_children(pid, @tasks.keys().filter(other => @tasks[other].parent == pid))
+  }
+}
+
+fn list_children(parent: Int, children: [Int]) {
+  io.save("/proc/{parent}/task/{parent}/children", children.map(pid => "{pid}").join(" "))
+}
+
+// Delivers the signals that have been sent since the last call.
+fn Machine.deliver(edit self) {
+  for kind in Exec.signals {
+    for pid in @tasks.keys() {
+      if @tasks[pid].group == shell { @tasks[pid].receive(kind) }
+    }
+  }
+
+  for sent in ProcessControl.sent_signals { @tasks[sent.pid].receive(sent.what) }
+  Exec.signals = []
+  ProcessControl.sent_signals = []
+}
+
+fn Task.receive(edit self, kind: SignalKind) {
+  @signals.push(kind)
+  if kind is :stop | :cont { @is_stopped = kind is :stop }
+}
+
+fn Machine.stopped(edit self) -> List<Int> {
+  @deliver()
+  @tasks.keys().filter(pid => @tasks[pid].is_stopped).sorted()
+}
+
+// A child in the shell's group, a child in a group of its own, and an orphan in another.
+const child = 11
+const stray = 12
+const orphan = 13
+
+fn descendants() -> List<(Int, Task)> {
+  [
+    (child, Task { parent: shell, group: shell }),
+    (stray, Task { parent: shell, group: stray }),
+    (orphan, Task { parent: keeper, group: orphan }),
+  ]
+}
+
+test "each pause and each resume reaches all of a member's processes, in any group" {
+  var (machine, workload) = start_among(descendants())
+  for _ in 0..3 {
+    _ = workload.survey(0)
+    workload.pause(0)
+    expect machine.stopped() == [child, stray, orphan, shell]
+    workload.resume(0)
+    expect machine.stopped() == []
+  }
+}
+
+test "a member that's stopped during a pause is woken, with SIGTERM waiting for it" {
+  var (machine, workload) = start_among(descendants())
+  _ = workload.survey(0)
+  workload.pause(0)
+  workload.stop()
+  expect machine.stopped() == []
+  expect machine.tasks[child].signals[..3] == [:stop, :term, :cont]
+}
+
+test "a process that leaves the group during a pause is woken by the next survey" {
+  var (machine, workload) = start_among(descendants())
+  workload.pause(0)
+  expect machine.stopped().has(child)
+
+  machine.tasks[child].group = child
+  machine.publish()
+  workload.resume(0)
+  _ = workload.survey(0)
+  expect machine.stopped() == []
+}
+
+test "a member's CPU time is the sum of its processes', and it runs if any of them does" {
+  var (machine, workload) = start_among(descendants() + [(50, Task { parent: 1, group: 50 })])
+
+  // The keeper holds the time of the orphans that have ended.
+  for (pid, ticks) in [(shell, 1), (child, 2), (stray, 4), (orphan, 8), (keeper, 16), (50, 32)] {
+    machine.tasks[pid].ticks = ticks
+  }
+
+  running = each(shell, child, stray, orphan, 50)
+  machine.tasks[running].is_running = true
+  machine.publish()
+  expect workload.activity(0) == Activity { cpu: 310_000, is_running: running != 50 }
+}
+
+test "a survey lists a member's processes until its command ends" {
+  var (machine, workload) = start_among(descendants())
+  found = workload.survey(0) else panic("the shell is alive")
+  expect found.map(process => process.id.pid).sorted() == [child, stray, orphan, shell]
+
+  if each(false, true) {
+    machine.tasks[shell].start_time += 1
+  } else {
+    _ = machine.tasks.swap_remove(shell)
+  }
+
+  machine.publish()
+  expect workload.survey(0) is none
+}
