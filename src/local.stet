@@ -18,7 +18,7 @@ type Tree {
   child: exec.Child,
   // The command's shell, which leads a process group. It's none if the command ended at once.
   shell: Process?,
-  // Processes that have left that group, as of the latest survey, and so need their own signals.
+  // Live processes that a survey has found outside that group, which need their own signals.
   strays: List<ProcessId> = [],
   is_paused: Bool = false,
 }
@@ -101,14 +101,18 @@ fn Tree.survey(edit self) -> List<Process>? {
   shell = try @shell
   family = try @family()
   live = family.filter(process => process.id.pid != shell.parent and not process.has_ended)
-  strays = live.filter(process => process.group != shell.id.pid).map(process => process.id)
 
-  // One that left the group just as it was paused has missed the group's SIGCONT.
-  for stray in strays {
-    if not @is_paused and not @strays.has(stray) { signal_stray(stray, :cont) }
+  // A survey can miss a live process, and one that was forgotten during a pause would stay frozen.
+  @strays.retain(stray => live.any(process => process.id == stray) or procfs.is_alive(stray))
+
+  for process in live {
+    if process.group == shell.id.pid or @strays.has(process.id) { continue }
+
+    // It may have missed the group's latest signal, whichever that was.
+    @strays.push(process.id)
+    signal_stray(process.id, if @is_paused { :stop } else { :cont })
   }
 
-  @strays = strays
   live
 }
 

@@ -122,6 +122,36 @@ test "a process that leaves the group during a pause is woken by the next survey
   expect machine.stopped() == []
 }
 
+test "a stray that one survey misses during a pause is still resumed" {
+  var (machine, workload) = start_among(descendants())
+  _ = workload.survey(0)
+  workload.pause(0)
+
+  // /proc can skip a child when one of its siblings ends.
+  list_children(shell, [child])
+  _ = workload.survey(0)
+  workload.resume(0)
+  expect machine.stopped() == []
+}
+
+test "a stray that's first found during a pause joins it" {
+  var (machine, workload) = start_among(descendants())
+  workload.pause(0)
+  _ = workload.survey(0)
+  expect machine.stopped() == [child, stray, orphan, shell]
+  workload.resume(0)
+  expect machine.stopped() == []
+}
+
+test "a stray that has ended is forgotten" {
+  var (machine, workload) = start_among(descendants())
+  _ = workload.survey(0)
+  _ = machine.tasks.swap_remove(stray)
+  machine.publish()
+  _ = workload.survey(0)
+  expect workload.trees[0].strays.map(id => id.pid) == [orphan]
+}
+
 test "a member's CPU time is the sum of its processes', and it runs if any of them does" {
   var (machine, workload) = start_among(descendants() + [(50, Task { parent: 1, group: 50 })])
 
