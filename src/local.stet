@@ -62,14 +62,34 @@ pub fn LocalWorkload.stop(take self) {
 
 // Returns the keeper and then its descendants, or none once the command has ended.
 fn Tree.family(self) -> List<Process>? {
+  // They all descend from this program.
+  claim if succeeds and result is some(processes) {
+    procfs.is_one_family(processes)
+      and processes.size > 0
+      and any unix.Process.pid returned own { processes[0].parent == own }
+  }
+
   shell = try @shell
   family = procfs.family(shell.parent)
 
-  // This comes last, since only a live shell shows that its keeper's pid hasn't been reused.
+  // If the keeper was killed, that pid may be a stranger's, or that of whoever adopted the shell.
+  if family.first()?.parent != unix.Process.pid() { return none }
   if procfs.is_alive(shell.id) { family } else { none }
 }
 
 fn Tree.signal(self, kind: SignalKind) {
+  claim never uses ProcessControl except [ProcessControl.signal_exact]
+  claim before ProcessControl.signal_exact(pid, start_time, _) {
+    @strays.has(ProcessId { pid, start_time })
+  }
+
+  // Every stray gets the signal.
+  claim if succeeds {
+    every stray in @strays {
+      ProcessControl.signal_exact(stray.pid, stray.start_time, kind) called
+    }
+  }
+
   if Exec.signal(@child, kind, true) is :failed(cause) { check_signal(Exec.pid(@child), cause) }
   for stray in @strays { signal_stray(stray, kind) }
 }
@@ -97,7 +117,19 @@ fn Tree.resume(edit self) {
   @signal(:cont)
 }
 
+spec fn was_in_family(id: ProcessId) -> Bool {
+  any Tree.family returned some(family) { family.any(process => process.id == id) }
+}
+
 fn Tree.survey(edit self) -> List<Process>? {
+  // Only a descendant is signaled, or is noted for later signals.
+  claim never uses ProcessControl except [ProcessControl.signal_exact]
+  claim before ProcessControl.signal_exact(pid, start_time, _) {
+    was_in_family(ProcessId { pid, start_time })
+  }
+
+  claim every stray in @strays { (old @strays).has(stray) or was_in_family(stray) }
+
   shell = try @shell
   family = try @family()
   live = family.filter(process => process.id.pid != shell.parent and not process.has_ended)

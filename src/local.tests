@@ -82,6 +82,9 @@ const child = 11
 const stray = 12
 const orphan = 13
 
+// A process that has nothing to do with the workload.
+const stranger = 50
+
 fn descendants() -> List<(Int, Task)> {
   [
     (child, Task { parent: shell, group: shell }),
@@ -153,17 +156,24 @@ test "a stray that has ended is forgotten" {
 }
 
 test "a member's CPU time is the sum of its processes', and it runs if any of them does" {
-  var (machine, workload) = start_among(descendants() + [(50, Task { parent: 1, group: 50 })])
+  var (machine, workload) = start_among(descendants() + [(stranger, Task { parent: 1, group: 1 })])
 
   // The keeper holds the time of the orphans that have ended.
-  for (pid, ticks) in [(shell, 1), (child, 2), (stray, 4), (orphan, 8), (keeper, 16), (50, 32)] {
+  for (pid, ticks) in [
+    (shell, 1),
+    (child, 2),
+    (stray, 4),
+    (orphan, 8),
+    (keeper, 16),
+    (stranger, 32),
+  ] {
     machine.tasks[pid].ticks = ticks
   }
 
-  running = each(shell, child, stray, orphan, 50)
+  running = each(shell, child, stray, orphan, stranger)
   machine.tasks[running].is_running = true
   machine.publish()
-  expect workload.activity(0) == Activity { cpu: 310_000, is_running: running != 50 }
+  expect workload.activity(0) == Activity { cpu: 310_000, is_running: running != stranger }
 }
 
 test "a survey lists a member's processes until its command ends" {
@@ -179,4 +189,85 @@ test "a survey lists a member's processes until its command ends" {
 
   machine.publish()
   expect workload.survey(0) is none
+}
+
+test "a stranger that takes a listed child's pid isn't signaled" {
+  var (machine, workload) = start_among([(stranger, Task { parent: 1, group: 1 })])
+  list_children(shell, [stranger])
+  _ = workload.survey(0)
+  workload.pause(0)
+  expect machine.stopped() == [shell]
+  expect machine.tasks[stranger].signals == []
+}
+
+test "a keeper's pid that has passed to a stranger leads to nobody" {
+  var (machine, workload) = start_among([(child, Task { parent: keeper, group: child })])
+  machine.tasks[keeper] = Task { parent: 1, group: keeper, start_time: 2 }
+  machine.tasks[shell].parent = 1
+  machine.publish()
+  expect workload.survey(0) is none
+  workload.stop()
+  machine.deliver()
+  expect machine.tasks[child].signals == []
+}
+
+type Pid = Int where 11 <= it <= 13
+
+type Step =
+  | fork(parent: Pid, child: Pid)  // From the shell, if there's no such parent.
+  | start_stranger(Pid)
+  | leave_group(Pid)
+  | exit(Pid)
+  | survey
+  | pause
+  | resume
+
+type Steps = List<Step> where it.size <= 24
+
+// A stranger is in group 1, and a member's processes never are.
+fn Machine.change(edit self, step: Step, now: Int) {
+  match step {
+    :fork(from, pid) => if not @tasks.has(pid) {
+      parent: Int = if @tasks.has(from) { from } else { shell }
+      @tasks[pid] = Task { parent, group: @tasks[parent].group, start_time: now }
+    }
+    :start_stranger(pid) => if not @tasks.has(pid) {
+      @tasks[pid] = Task { parent: 1, group: 1, start_time: now }
+    }
+    :leave_group(pid) => if edit @tasks.get(pid) is some(task) and task.group != 1 {
+      task.group = pid
+    }
+    :exit(pid) => if @tasks.swap_remove(pid) is some(ended) {
+      for other in @tasks.keys() {
+        if @tasks[other].parent == pid {
+          @tasks[other].parent = if ended.group == 1 { 1 } else { keeper }
+        }
+      }
+    }
+    :survey | :pause | :resume => return
+  }
+
+  @publish()
+}
+
+test "as pids are reused, no stranger is signaled and nobody is left frozen" (steps: Steps) {
+  var (machine, workload) = start_among(descendants())
+  for at, step in steps + [:pause, :survey, :resume] {
+    machine.change(step, now: at + 2)
+    if step is :survey { _ = workload.survey(0) }
+    if step is :pause { workload.pause(0) }
+    if step is :resume { workload.resume(0) }
+
+    machine.deliver()
+    expect machine.tasks.all(
+      (pid, task) => task.signals.is_empty() or (task.group != 1 and pid != keeper)
+    )
+  }
+
+  expect machine.stopped() == []
+
+  // By now every one of the member's processes is known.
+  workload.pause(0)
+  machine.deliver()
+  expect machine.tasks.all((pid, task) => task.is_stopped == (task.group != 1 and pid != keeper))
 }

@@ -2,12 +2,17 @@
 import cli
 import io
 import sockets { Signals }
+import unix
 import ./analysis
 import ./chart
 import ./experiment
+import ./local
 import ./options { Options }
 import ./procfs
 import ./report
+
+// Only two functions signal a process by its pid, and the claims of each say whom it may signal.
+claim never uses unix.ProcessControl except [local.Tree.signal, local.Tree.survey]
 
 fn run(given: Options) -> u8 {
   if not procfs.lists_children() {

@@ -83,13 +83,25 @@ fn has_running_thread(pid: Int) -> Bool {
     .any(thread => read_stat("/proc/{pid}/task/{thread}/stat")?.is_running == true)
 }
 
+// Each process but the first is a child of an earlier one, so all descend from the first.
+pub spec fn is_one_family(processes: [Process]) -> Bool {
+  every at in 1..processes.size {
+    any earlier in processes[..at] { earlier.id.pid == processes[at].parent }
+  }
+}
+
 // Returns the process `root` and all its descendants. One that starts or ends meanwhile may be
 // missed, and so may its siblings, so ask `is_alive` before concluding that one is gone.
 pub fn family(root: Int) -> List<Process> {
+  claim if succeeds { is_one_family(result) }
+
   var found = List<Process>(), waiting: List<Int> = [root]
   while waiting.pop() is some(pid) {
     if found.any(process => process.id.pid == pid) { continue }
     var process = find(pid) else continue
+
+    // A child may have ended since it was listed, and its pid may be a stranger's by now.
+    if not found.is_empty() and not found.any(other => other.id.pid == process.parent) { continue }
 
     for thread in threads_of(pid) {
       children = read_if_present("/proc/{pid}/task/{thread}/children") else continue

@@ -1,7 +1,7 @@
 import system { FakeDisk }
 
-fn stat_line(pid: Int, state: Str, name: Str = "app", threads: Int = 1) -> Text {
-  "{pid} ({name}) {state} 7 8 9 0 -1 4194304 103 0 0 0 100 20 3 4 20 0 {threads} 0 8218 3133440 382\n"
+fn stat_line(pid: Int, state: Str, name: Str = "app", threads: Int = 1, parent: Int = 7) -> Text {
+  "{pid} ({name}) {state} {parent} 8 9 0 -1 4194304 103 0 0 0 100 20 3 4 20 0 {threads} 0 8218 3133440 382\n"
 }
 
 test "a stat line is read, whatever the process calls itself" {
@@ -32,9 +32,9 @@ fn machine() -> FakeDisk {
     ("10/task/10/children", "11 "),
     ("10/task/15/stat", stat_line(15, "R")),
     ("10/task/15/children", "12 "),
-    ("12/stat", stat_line(12, "S")),
+    ("12/stat", stat_line(12, "S", parent: 10)),
     ("12/task/12/children", "13 "),
-    ("13/stat", stat_line(13, "Z")),
+    ("13/stat", stat_line(13, "Z", parent: 12)),
     ("20/stat", stat_line(20, "R")),
   ] {
     disk.files["/proc/{path}"] = copy text.bytes
