@@ -4,7 +4,8 @@ import random
 import tasks
 import ./local { LocalWorkload }
 import ./options { Options }
-import ./pacer { Speedup }
+import ./pacer { Pacer, Speedup }
+import ./roster { Roster }
 import ./trial { Discard, Outcome, Record, Treatment }
 import ./workload { Member }
 
@@ -67,18 +68,30 @@ fn run_trial(options: Options, members: [Member], treatment: Treatment) -> Outco
     if treatment is :speed_up(chosen, _) { member == chosen }
   }
 
-  claim before pacer.Pacer.new(share, _) {
+  claim before Pacer.new(share, _) {
     if treatment is :speed_up(_, speedup) { share == speedup }
   }
 
-  claim before pacer.Pacer.observe(_, _, seen) {
+  claim before Pacer.observe(_, _, seen) {
     if treatment is :speed_up(_, _) { last LocalWorkload.activity returned seen }
   }
 
   // Nobody is paused unless the pacer has just said so.
   claim before LocalWorkload.pause {
-    last pacer.Pacer.observe(paced, _, _) returned _ and paced.is_pausing
+    last Pacer.observe(paced, _, _) returned _ and paced.is_pausing
   }
+
+  // A trial is kept only if the roster passed every check, including one after the last job.
+  claim if succeeds and result is :kept(_) {
+    Roster.check never failed
+      and Roster.begin.calls.size == 1
+      and after LocalWorkload.progress returned _ { Roster.check returned _ }
+  }
+
+  claim before Roster.begin(_, listed) { listed == members }
+
+  // However the trial ends, the workload is stopped.
+  claim after LocalWorkload.start returned _ { LocalWorkload.stop called }
 
   var workload = LocalWorkload.start(members, options.open_job_file())
   measured = trial.measure(edit workload, members, treatment, options.timing()) catch e {

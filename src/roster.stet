@@ -14,6 +14,14 @@ pub type Roster {
   on_probation: Map<ProcessId, Resident> = Map(),
 }
 
+spec fn has_all(list: Map<ProcessId, Resident>, some_of: Map<ProcessId, Resident>) -> Bool {
+  every id, _ in some_of { list.has(id) }
+}
+
+spec fn has_surveyed(members: [Member]) -> Bool {
+  every at in 0..members.size { residents(_, at, members[at]) returned _ }
+}
+
 // Fails if a member's command has ended. Other processes may come and go while a workload starts.
 pub fn check_commands<W: Workload>(edit workload: W, members: [Member]) {
   for at, member in members {
@@ -22,37 +30,72 @@ pub fn check_commands<W: Workload>(edit workload: W, members: [Member]) {
 }
 
 pub fn Roster.begin<W: Workload>(edit workload: W, members: [Member]) -> Roster {
+  claim if succeeds { result.members == members and has_surveyed(members) }
+  claim if succeeds {
+    every residents(_, _, member) returned found {
+      has_all(if member.has_helpers { result.on_probation } else { result.required }, found)
+    }
+  }
+
   var roster = Roster { members: copy members }
   for at, member in members {
-    edit list = if member.has_helpers { roster.on_probation } else { roster.required }
-    for id, resident in residents(edit workload, at, member) { list[id] = resident }
+    found = residents(edit workload, at, member)
+    if member.has_helpers {
+      add_all(edit roster.on_probation, found)
+    } else {
+      add_all(edit roster.required, found)
+    }
   }
 
   roster
 }
 
 pub fn Roster.end_warm_up<W: Workload>(edit self, workload: W) {
+  claim @members == old @members and has_all(@required, old @required)
+  claim if succeeds {
+    every id, _ in old @on_probation { @required.has(id) or is_alive(_, id) returned false }
+  }
+
   for id, resident in @on_probation {
-    if workload.is_alive(id) { @required[id] = resident }
+    if is_alive(workload, id) { @required[id] = resident }
   }
 }
 
 // Fails if a required process has ended, and takes note of new ones.
 pub fn Roster.check<W: Workload>(edit self, edit workload: W) {
+  // No process is ever let off, and each that's seen is required unless its member has helpers.
+  claim @members == old @members and has_all(@required, old @required)
+  claim if succeeds { has_surveyed(@members) }
+  claim if succeeds {
+    every residents(_, _, member) returned found { member.has_helpers or has_all(@required, found) }
+  }
+
+  claim if succeeds {
+    every id, _ in @required { is_alive(_, id) returned true }
+  }
+
   for at, member in @members {
     found = residents(edit workload, at, member)
-    if member.has_helpers { continue }
-    for id, resident in found { @required[id] = resident }
+    if not member.has_helpers { add_all(edit @required, found) }
   }
 
   for id, resident in @required {
-    if workload.is_alive(id) { continue }
+    if is_alive(workload, id) { continue }
 
     // A command that has ended since its survey takes its processes with it, and is the real cause.
     check_commands(edit workload, @members)
     fail Death.process_ended(resident.member, resident.process)
   }
 }
+
+fn add_all(edit list: Map<ProcessId, Resident>, found: Map<ProcessId, Resident>) {
+  claim has_all(list, old list) and has_all(list, found)
+
+  for id, resident in found { list[id] = resident }
+}
+
+// The claims name this, since they can't name a trait's member.
+fn is_alive<W: Workload>(workload: W, id: ProcessId) -> Bool { workload.is_alive(id) }
 
 fn residents<W: Workload>(edit workload: W, at: Size, member: Member) -> Map<ProcessId, Resident> {
   processes = workload.survey(at) else fail Death.command_ended(member.name)
