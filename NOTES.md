@@ -5,6 +5,7 @@
   to the fastest. A gain is clear only if it's larger than that.
 - **How is a restart told from a helper that ends normally?** /proc can't tell them apart, so any
   process that ends during a trial discards it, unless the user says that its command starts helpers.
+  That gives up much of rule 3 for that command, as the rule says. Should the chart say so too?
 - **Who starts the workload?** The tool does, afresh for each trial, so that one trial's backlog
   can't inflate the next. It doesn't attach to processes that are already running.
 
@@ -13,7 +14,9 @@
    overlap count once.
 2. Partners are paused in proportion to the chosen process's running time. The chosen process isn't
    paused in its own trial, and nothing is paused in a control run.
-3. A trial in which a process died or restarted has no part in any prediction.
+3. A trial in which a process died or restarted has no part in any prediction. For a command that's
+   named by `--helpers`, this covers only the command itself and the processes that lasted from the
+   first job to the end of the warm-up. Any other counts as a helper, even a worker that's restarted.
 4. A gain within the variation of the control runs is reported as no clear effect.
 5. However the tool ends, none of my processes is left frozen or running, and it signals no process
    that it didn't start.
@@ -28,7 +31,10 @@
 - Rates are medians. A prediction needs three kept control runs and two kept trials. Discarded trials
   aren't run again.
 - A command may never end during a trial. Its other processes may end before the first job. With
-  `--helpers` they may end later too, unless they have lasted through the whole warm-up.
+  `--helpers` they may end later too, unless they have lasted through the whole warm-up. So with
+  `--warm-up 0s`, a helper that's alive at the first job may not end.
+- Processes are listed every 20 ms. One that starts and ends in between isn't noticed, and one that
+  leaves its command's process group isn't paused until it has been listed.
 - A trial is also discarded if the count goes back, the log is cut or replaced, no job comes within
   `--patience`, or the tool itself is held up for over half a second.
 - If the first three trials are all discarded, the tool gives up.

@@ -16,7 +16,7 @@ pub data Options {
   job_log: cli.File?,       // a file that gets a line for each completed job
   job_counter: cli.File?,   // or a file that holds the number of completed jobs
   only: List<Text>,         // try speeding up just this process
-  helpers: List<Text>,      // this process starts short-lived ones, whose ends aren't deaths
+  helpers: List<Text>,      // this process starts short-lived ones (which can hide a restart)
   speedup: List<Percent>,   // imagine this much less running time (25, 50 and 75 by default)
   rounds: Rounds = 3,       // how often to repeat each trial
   trial: Length = 2s,       // how long each trial counts jobs

@@ -153,6 +153,64 @@ test "a process that outlasts the warm-up is no helper" {
   expect run(edit workload, :control) fails Discard.death(:process_ended("stage0", "process0"))
 }
 
+// With this timing, a control run of the stages below sees its first job at 60 ms, ends its warm-up
+// at 160 ms and counts its last job at 450 ms.
+const brief = Timing { patience: 1s, warm_up: 100ms, length: 220ms }
+
+fn is_kept(lives: [Life], has_helpers: [Bool; 2]) -> Bool {
+  var workload = Simulated { ..Simulated.new([20, 30], 1), lives: copy lives }
+  for at in 0..2 { workload.stages[at].has_helpers = has_helpers[at] }
+  members = workload.members()
+  _ = measure(edit workload, members, :control, brief) catch Discard.death(_) { return false }
+  true
+}
+
+// The rule as NOTES.md gives it.
+fn is_death(life: Life, has_helpers: Bool) -> Bool {
+  if has_helpers { life.from_ms <= 60 and 160 < life.to_ms <= 450 } else { 60 < life.to_ms <= 450 }
+}
+
+test "a process's end discards a trial just when the rule says, at every moment" {
+  (has_helpers, from_ms) = (each(false, true), each(0, 60, 61, 160, 161, 425))
+  for to_ms in from_ms + 21..=460 {
+    life = Life { stage: 1, from_ms, to_ms }
+    expect is_kept([life], [not has_helpers, has_helpers]) == not is_death(life, has_helpers)
+  }
+}
+
+test "among any processes, one death is enough and nothing else is" (
+  drawn: List<(Bool, u8, u8)>,
+  has_helpers: [Bool; 2],
+) {
+  // The roster is checked every 20 ms, so it's sure to see a process that lives for longer.
+  lives = drawn.map(((is_last, from, length)) => Life {
+    stage: Int(is_last),
+    from_ms: 2 * Int(from),
+    to_ms: 2 * Int(from) + 21 + 2 * Int(length),
+  })
+
+  expect is_kept(lives, has_helpers)
+    == not lives.any(life => is_death(life, has_helpers[life.stage]))
+}
+
+test "a worker that keeps being restarted is noticed, unless its member has helpers" {
+  period_ms = each(3, 15, 90)
+  lives = List.filled_by(200, at => Life {
+    stage: 1,
+    from_ms: at * period_ms,
+    to_ms: (at + 1) * period_ms,
+  })
+
+  expect not is_kept(lives, [true, false])
+  expect is_kept(lives, [false, true])
+}
+
+test "with helpers, a replacement that starts in the warm-up may die unnoticed" {
+  lives: List<Life> = [Life { stage: 1, to_ms: 100 }, Life { stage: 1, from_ms: 100, to_ms: 400 }]
+  expect not is_kept(lives, [true, false])
+  expect is_kept(lives, [false, true])
+}
+
 test "a trial is discarded if this program is held up" {
   var workload = Simulated { ..Simulated.new([20, 30], 1), look_lag: 600ms }
   expect run(edit workload, :speed_up(0, 50)) fails Discard.held_up
