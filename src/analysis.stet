@@ -20,8 +20,16 @@ pub type Baseline { pub readonly rates: List<Rate> } where rates.size >= fewest_
 
 pub data Analysis { baseline: Baseline, placebo: Finding, curves: List<Curve>, discarded: Size }
 
-// Returns the rates of the trials of `treatment` that weren't discarded.
+// The rates of the trials of `treatment` that weren't discarded, each once and in order.
+spec fn rates_in(records: [Record], treatment: Treatment) -> [Rate] {
+  records.filter_map(record => match record.outcome {
+    :kept(measured) if record.treatment == treatment => some(measured.rate())
+    else => none
+  })
+}
+
 fn kept_rates(records: [Record], treatment: Treatment) -> List<Rate> {
+  claim result == rates_in(records, treatment)
   claim result.size
     == records.count(record => record.treatment == treatment and record.outcome is :kept(_))
   claim every rate in result {
@@ -42,17 +50,26 @@ fn kept_rates(records: [Record], treatment: Treatment) -> List<Rate> {
   rates
 }
 
+spec fn is_median(middle: Rate, rates: [Rate]) -> Bool {
+  2 * rates.count(rate => rate < middle) <= rates.size
+    and 2 * rates.count(rate => rate > middle) <= rates.size
+}
+
 fn median(rates: [Rate]) -> Rate {
   require rates.size > 0
   claim rates.any(rate => rate <= result) and rates.any(rate => rate >= result)
-  claim 2 * rates.count(rate => rate < result) <= rates.size
-  claim 2 * rates.count(rate => rate > result) <= rates.size
+  claim is_median(result, rates)
 
   in_order = rates.sorted()
   (in_order[(rates.size - 1) / 2] + in_order[rates.size / 2]) / 2
 }
 
-pub fn Baseline.typical(self) -> Rate { median(@rates) }
+pub fn Baseline.typical(self) -> Rate {
+  claim is_median(result, @rates)
+
+  median(@rates)
+}
+
 pub fn Baseline.slowest(self) -> Rate { @rates.min() else never }
 pub fn Baseline.fastest(self) -> Rate { @rates.max() else never }
 
@@ -85,12 +102,38 @@ pub fn Baseline.variation_percent(self) -> F64 { @as_percent(@fastest() - @slowe
 
 fn Baseline.as_percent(self, difference: i128) -> F64 { 100 * F64(difference) / F64(@typical()) }
 
+// A finding is the verdict on the median of its treatment's kept trials, if there are two or more.
+spec fn Baseline.supports(self, finding: Finding, records: [Record], treatment: Treatment) -> Bool {
+  finding.rates == rates_in(records, treatment) and match finding.estimate {
+    some(estimate) => finding.rates.size >= 2
+      and is_median(estimate.rate, finding.rates)
+      and estimate.verdict == @judge(estimate.rate)
+    none => finding.rates.size < 2
+  }
+}
+
 fn Baseline.finding(self, records: [Record], treatment: Treatment) -> Finding {
+  claim @supports(result, records, treatment)
+
+  // One lucky trial never makes a gain: at least half have to beat every control run.
+  claim if result.estimate?.verdict == :gain {
+    2 * result.rates.count(rate => rate > @fastest()) >= result.rates.size
+  }
+
   rates = kept_rates(records, treatment)
   if rates.size < fewest_trials { return Finding { rates, estimate: none } }
 
   rate = median(rates)
+  proof above_or_below(rates, @fastest(), rate)
   Finding { rates, estimate: Estimate { rate, verdict: @judge(rate) } }
+}
+
+proof fn above_or_below(rates: [Rate], low: Rate, high: Rate) {
+  claim if low < high {
+    rates.count(rate => rate > low) + rates.count(rate => rate < high) >= rates.size
+  }
+
+  if rates.size > 0 { above_or_below(rates[..rates.size - 1], low, high) }
 }
 
 // Returns true if most of the member's kept trials couldn't follow its bursts of work.
@@ -110,6 +153,27 @@ fn has_short_bursts(records: [Record], member: Size) -> Bool {
 // `candidates` has the position and the name of each process that was tried. Returns none if too
 // few control runs were kept.
 pub fn analyze(records: [Record], candidates: [(Size, Text)], speedups: [Speedup]) -> Analysis? {
+  claim (result is none) == (rates_in(records, :control).size < 3)
+  claim if result is some(analysis) {
+    analysis.baseline.rates == rates_in(records, :control)
+      and analysis.baseline.supports(analysis.placebo, records, :placebo)
+  }
+
+  // Each process's name goes with its own trials.
+  claim if result is some(analysis) {
+    analysis.curves.size == candidates.size and every at, curve in analysis.curves {
+      curve.process == candidates[at].1
+        and curve.predictions.map(prediction => prediction.speedup) == speedups
+        and every prediction in curve.predictions {
+          analysis.baseline.supports(
+            prediction.finding,
+            records,
+            :speed_up(candidates[at].0, prediction.speedup),
+          )
+        }
+    }
+  }
+
   controls = kept_rates(records, :control)
   if controls.size < fewest_controls { return none }
 

@@ -70,6 +70,15 @@ fn bar(block: Str, percent: F64, full_scale: F64) -> Text {
 data Gain { process: Text, speedup: Speedup, percent: F64 }
 
 fn largest_gain(analysis: Analysis) -> Gain? {
+  // Only a clear gain is ever recommended.
+  claim if result is some(best) {
+    any curve in analysis.curves {
+      curve.process == best.process and any prediction in curve.predictions {
+        prediction.speedup == best.speedup and prediction.finding.estimate?.verdict == :gain
+      }
+    }
+  }
+
   var gains = List<Gain>()
   for curve in analysis.curves {
     for prediction in curve.predictions {
