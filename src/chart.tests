@@ -7,6 +7,29 @@ test "the picture has each clear change, and a ring for an unclear one" {
   expect not picture.contains("3.0%")
 }
 
+test "a panel says so if none of its changes is clear" {
+  expect two_processes().curves.map(curve => note(curve)) == ["", ""]
+
+  (trials, expected) = each((1, "too few runs"), (2, "no clear effect"))
+  records =
+    all_kept(:control, [90, 100, 110]) + all_kept(:speed_up(0, 50), List.filled(trials, 120))
+  analyzed = analysis.analyze(records, [(0, "api")], [50]) else panic("three controls")
+  expect svg(analyzed).contains(">{expected}</text>")
+  expect not svg(analyzed).contains("20.0%")
+}
+
+test "a ring is inside the band of the controls' variation, and a clear change is outside it" {
+  analyzed = two_processes()
+  scale = Scale { step: 10, first: -1, last: 9 }
+  api = panel(analyzed.curves[0], analyzed.baseline, scale).xml()
+
+  // A percent is 1.9 pixels, and 0% is at 221. The band is 5% each way, and the changes +3%
+  // and -9%.
+  expect api.contains(`y="211.5" width="244" height="19.0"`)
+  expect api.contains(`cy="215.3" r="4.5" fill="white"`)
+  expect api.contains(`cy="238.1" r="4.5" fill="#1769aa"`)
+}
+
 test "a process's name can't add markup" {
   analyzed = analysis.analyze(all_kept(:control, [1, 1, 1]), [(0, "<b>&")], [50])
     else panic("three controls")

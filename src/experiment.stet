@@ -31,6 +31,13 @@ fn plan_round(candidates: [Size], speedups: [Speedup], edit rng: random.Rng) -> 
 // Returns the trials that were completed, which are fewer than planned after an interruption or if
 // the workload is broken.
 pub fn run(options: Options) -> List<Record> {
+  // Each outcome is filed under the treatment that it came from.
+  claim if succeeds {
+    every record in result {
+      any run_trial(_, _, treatment) returned outcome { record == Record { treatment, outcome } }
+    }
+  }
+
   members = options.members()
   var records = List<Record>(), rng = random.new(Random.below(1 << 62))
 
@@ -68,8 +75,10 @@ fn run_trial(options: Options, members: [Member], treatment: Treatment) -> Outco
     if treatment is :speed_up(chosen, _) { member == chosen }
   }
 
-  claim before Pacer.new(share, _) {
-    if treatment is :speed_up(_, speedup) { share == speedup }
+  claim before Pacer.new(share, cpu) {
+    if treatment is :speed_up(_, speedup) {
+      share == speedup and last LocalWorkload.activity returned seen and seen.cpu == cpu
+    }
   }
 
   claim before Pacer.observe(_, _, seen) {

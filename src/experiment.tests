@@ -1,3 +1,5 @@
+import ./samples
+
 test "a round has two control runs, a placebo and each speedup of each candidate" (seed: u32) {
   var rng = random.new(seed)
   round = plan_round([0, 2], [10, 50], edit rng)
@@ -16,4 +18,12 @@ test "rounds differ in their order" {
 test "a trial's line shows the clock that its rate is on" {
   measured = trial.Measurement { jobs: 300, elapsed: 2_000_000, delay: 500_000 }
   expect describe(:kept(measured)) == "200.0 jobs/s (300 in 2000 ms - 500 ms paused)"
+}
+
+test "the tool gives up only if its first three trials are all discarded" {
+  (good, bad) = (samples.kept(:control, 100), samples.discarded(:control))
+  expect is_broken([bad, bad, bad])
+  expect not is_broken([bad, bad])
+  expect not is_broken([bad, bad, good])
+  expect not is_broken([good, bad, bad, bad])
 }

@@ -15,6 +15,12 @@ import ./report
 claim never uses unix.ProcessControl except [local.Tree.signal, local.Tree.survey]
 
 fn run(given: Options) -> u8 {
+  // The trials that were run are analyzed, each under the name that the user gave its process.
+  claim before analysis.analyze(records, candidates, _) {
+    experiment.run returned records
+      and every candidate in candidates { given.run.get(candidate.0)?.0 == candidate.1 }
+  }
+
   if not procfs.lists_children() {
     return io.report(1, "whatif: this kernel's /proc doesn't list a process's children")
   }

@@ -21,3 +21,8 @@ test "options choose the processes and the speedups" {
   expect options.speedups() == [5, 9]
   expect options.members().map(member => member.has_helpers) == [false, true, false]
 }
+
+test "each timing comes from its own option" {
+  options = Options { ..defaults(), trial: 3s, warm_up: 4s, patience: 5s }
+  expect options.timing() == Timing { length: 3s, warm_up: 4s, patience: 5s }
+}

@@ -39,8 +39,10 @@ test "a process whose bursts were mostly missed gets a caution" {
   records = all_kept(:control, [90, 100, 110])
     + all_kept(:speed_up(0, 50), [100])
     + List.filled(count, missed)
-  analyzed = analysis.analyze(records, [(0, "api")], [50]) else panic("three controls")
+    + all_kept(:speed_up(1, 50), [100, 100, 100])
+  analyzed = analysis.analyze(records, [(0, "api"), (1, "db")], [50]) else panic("three controls")
   expect text(analyzed).contains("Caution: api runs in bursts too short") == (count == 2)
+  expect not text(analyzed).contains("Caution: db")
 }
 
 fn caution_for(controls: [Size], placebos: [Size]) -> Text {

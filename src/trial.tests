@@ -215,3 +215,25 @@ test "a trial is discarded if this program is held up" {
   var workload = Simulated { ..Simulated.new([20, 30], 1), look_lag: 600ms }
   expect run(edit workload, :speed_up(0, 50)) fails Discard.held_up
 }
+
+test "a gap of half a second between looks is the longest that's allowed" {
+  var allowed = Simulated { ..Simulated.new([20, 30], 1), look_lag: 499ms }
+  expect run(edit allowed, :control) succeeds
+
+  var too_long = Simulated { ..Simulated.new([20, 30], 1), look_lag: 500ms }
+  expect run(edit too_long, :control) fails Discard.held_up
+}
+
+test "a trial that was paused from end to end has no rate" {
+  var workload = Simulated.new([1, 1], 1000)
+  workload.stages[1].queue = 1000
+  members = workload.members()
+  instant = Timing { patience: 1s, warm_up: 10ms, length: 1ms }
+  expect measure(edit workload, members, :speed_up(1, 99), instant) fails Discard.always_paused
+}
+
+test "a measurement says if the chosen process's bursts were missed" {
+  (cost_ms, is_missed) = each((1, true), (20, false))
+  var workload = Simulated.new([cost_ms, 5], 1)
+  expect run(edit workload, :speed_up(0, 50)).missed_bursts == is_missed
+}
