@@ -1,5 +1,6 @@
 // These tests run one member on a made-up machine, where a process can change at an exact moment.
 import exec { FakeChildren, FakeExec, FakeStreams, Script, Scripts }
+import sim
 import system { FakeDisk }
 import unix { Children, FakeProcess }
 
@@ -16,6 +17,7 @@ data Task {
   start_time: Int = 1,
   ticks: Int = 0,
   is_running: Bool = false,
+  is_zombie: Bool = false,
   is_stopped: Bool = false,
   signals: List<SignalKind> = [],
 }
@@ -23,13 +25,13 @@ data Task {
 data Machine { tasks: Map<Int, Task> }
 
 // Adds the keeper and the shell to `others`, and starts a member that has them.
-fn start_among(others: [(Int, Task)]) -> (Machine, LocalWorkload) {
+fn start_among(others: [(Int, Task)], ignores_signals: Bool = false) -> (Machine, LocalWorkload) {
   var machine = Machine { tasks: Map.of_pairs(copy others) }
   machine.tasks[keeper] = Task { parent: unix.Process.pid(), group: keeper }
   machine.tasks[shell] = Task { parent: keeper, group: shell }
   machine.publish()
 
-  Exec.register("/bin/sh", Script { steps: [:sleep(1h)] })
+  Exec.register("/bin/sh", Script { steps: [:sleep(1h)], ignores_signals })
   members: List<Member> = [Member { name: "api", command: "serve" }]
   (machine, LocalWorkload.start(members, JobFile.open("jobs", :log)))
 }
@@ -40,7 +42,7 @@ fn Machine.publish(self) {
   ProcessControl.live_pids = @tasks.keys()
   for pid, task in @tasks {
     ProcessControl.start_times[pid] = task.start_time
-    state = if task.is_running { "R" } else { "S" }
+    state = if task.is_zombie { "Z" } else if task.is_running { "R" } else { "S" }
     io.make_folders("/proc/{pid}/task/{pid}")
     io.save(
       "/proc/{pid}/stat",
@@ -189,6 +191,52 @@ test "a survey lists a member's processes until its command ends" {
 
   machine.publish()
   expect workload.survey(0) is none
+}
+
+test "a process that has ended is dead even if nobody has waited for it" {
+  var (machine, workload) = start_among(descendants())
+  id = ProcessId { pid: child, start_time: 1 }
+  expect workload.is_alive(id)
+
+  machine.tasks[child].is_zombie = true
+  machine.publish()
+  expect not workload.is_alive(id)
+  expect workload.survey(0)?.size == 3
+
+  machine.tasks[shell].is_zombie = true
+  machine.publish()
+  expect workload.survey(0) is none
+}
+
+test "a refused signal is an error, so that no pause is counted that didn't happen" {
+  var (_, workload) = start_among(descendants())
+  _ = workload.survey(0)
+  if each(false, true) {
+    Exec.signal.answer_next(:failed(:denied))
+  } else {
+    ProcessControl.signal_exact.answer_next(:failed(:denied))
+  }
+
+  expect workload.pause(0) fails io.Error { reason: :denied, .. }
+}
+
+test "a stray that ends just before its signal doesn't keep it from the others" {
+  var (machine, workload) = start_among(descendants())
+  _ = workload.survey(0)
+  machine.deliver()
+  _ = machine.tasks.swap_remove(each(stray, orphan))
+  machine.publish()
+  workload.pause(0)
+  expect machine.stopped().size == 3
+}
+
+test "a command that ignores SIGTERM is killed two seconds later" {
+  sim.set_max_delay(0ms)
+  (_, workload) = start_among([], ignores_signals: true)
+  began = Clock.monotonic()
+  workload.stop()
+  expect Clock.monotonic() - began == 2s
+  expect Exec.signals[..3] == [:term, :cont, :kill]
 }
 
 test "a stranger that takes a listed child's pid isn't signaled" {

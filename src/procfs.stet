@@ -63,7 +63,14 @@ fn read_stat(path: Path) -> Process? {
 }
 
 // Returns none if there's no such process. Only its first thread counts for `is_running`.
-pub fn find(pid: Int) -> Process? { read_stat("/proc/{pid}/stat") }
+pub fn find(pid: Int) -> Process? {
+  claim if succeeds and result is some(process) { process.id.pid == pid }
+
+  path: Path = "/proc/{pid}/stat"
+  process = try read_stat(path)
+  if process.id.pid != pid { fail io.error(path, :invalid) }
+  process
+}
 
 pub fn is_alive(id: ProcessId) -> Bool {
   find(id.pid) is some(process) and process.id == id and not process.has_ended

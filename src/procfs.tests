@@ -61,3 +61,8 @@ test "a zombie, a missing process and a reused pid aren't alive" {
 test "a process lives on after its first thread exits" {
   expect is_alive(ProcessId { pid: 10, start_time: 8218 })
 }
+
+test "a stat file that names another process is refused" {
+  io.save("/proc/13/stat", stat_line(1, "S", parent: 12))
+  expect family(10) fails io.Error { reason: :invalid, .. }
+}
