@@ -71,7 +71,12 @@ pub fn Baseline.typical(self) -> Rate {
 }
 
 pub fn Baseline.slowest(self) -> Rate { @rates.min() else never }
-pub fn Baseline.fastest(self) -> Rate { @rates.max() else never }
+
+pub fn Baseline.fastest(self) -> Rate {
+  claim @rates.has(result) and every rate in @rates { rate <= result }
+
+  @rates.max() else never
+}
 
 fn Baseline.judge(self, rate: Rate) -> Verdict {
   // An effect is clear just when it's larger than the difference between any two control runs.
