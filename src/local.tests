@@ -84,6 +84,9 @@ const child = 11
 const stray = 12
 const orphan = 13
 
+// A short-lived process, which a test starts when it needs one.
+const helper = 14
+
 // A process that has nothing to do with the workload.
 const stranger = 50
 
@@ -144,6 +147,21 @@ test "a stray that's first found during a pause joins it" {
   workload.pause(0)
   _ = workload.survey(0)
   expect machine.stopped() == [child, stray, orphan, shell]
+  workload.resume(0)
+  expect machine.stopped() == []
+}
+
+test "a helper that a stray started since the last survey is paused too" {
+  var (machine, workload) = start_among(descendants())
+  machine.change(:fork(stray, helper), now: 2)
+  _ = workload.survey(0)
+  machine.deliver()
+  machine.change(:exit(helper), now: 3)
+  _ = workload.survey(0)
+
+  machine.change(:fork(stray, helper), now: 4)
+  workload.pause(0)
+  expect machine.stopped() == [child, stray, orphan, helper, shell]
   workload.resume(0)
   expect machine.stopped() == []
 }
@@ -259,7 +277,7 @@ test "a keeper's pid that has passed to a stranger leads to nobody" {
   expect machine.tasks[child].signals == []
 }
 
-type Pid = Int where 11 <= it <= 13
+type Pid = Int where 11 <= it <= 14
 
 type Step =
   | fork(parent: Pid, child: Pid)  // From the shell, if there's no such parent.
