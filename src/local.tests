@@ -316,15 +316,22 @@ fn Machine.change(edit self, step: Step, now: Int) {
   @publish()
 }
 
+fn Machine.play(edit self, step: Step, edit workload: LocalWorkload, now: Int) {
+  @change(step, now)
+  if step is :survey { _ = workload.survey(0) }
+  if step is :pause { workload.pause(0) }
+  if step is :resume { workload.resume(0) }
+  @deliver()
+}
+
+fn Machine.is_just_the_member_stopped(self) -> Bool {
+  @tasks.all((pid, task) => task.is_stopped == (task.group != 1 and pid != keeper))
+}
+
 test "as pids are reused, no stranger is signaled and nobody is left frozen" (steps: Steps) {
   var (machine, workload) = start_among(descendants())
   for at, step in steps + [:pause, :survey, :resume] {
-    machine.change(step, now: at + 2)
-    if step is :survey { _ = workload.survey(0) }
-    if step is :pause { workload.pause(0) }
-    if step is :resume { workload.resume(0) }
-
-    machine.deliver()
+    machine.play(step, edit workload, now: at + 2)
     expect machine.tasks.all(
       (pid, task) => task.signals.is_empty() or (task.group != 1 and pid != keeper)
     )
@@ -335,5 +342,15 @@ test "as pids are reused, no stranger is signaled and nobody is left frozen" (st
   // By now every one of the member's processes is known.
   workload.pause(0)
   machine.deliver()
-  expect machine.tasks.all((pid, task) => task.is_stopped == (task.group != 1 and pid != keeper))
+  expect machine.is_just_the_member_stopped()
+}
+
+test "once strays are known to come and go, a pause stops every process, listed or not" (
+  steps: Steps,
+) {
+  var (machine, workload) = start_among(descendants())
+  for at, step in [Step.survey, :exit(orphan), :survey] + steps + [:pause] {
+    machine.play(step, edit workload, now: at + 2)
+    if step is :pause { expect machine.is_just_the_member_stopped() }
+  }
 }
