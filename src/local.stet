@@ -20,6 +20,7 @@ type Tree {
   shell: Process?,
   // Live processes that a survey has found outside that group, which need their own signals.
   strays: List<ProcessId> = [],
+  has_brief_strays: Bool = false,  // One of them has ended.
   is_paused: Bool = false,
 }
 
@@ -110,6 +111,10 @@ fn check_signal(pid: Int, cause: system.FsError) {
 fn Tree.pause(edit self) {
   @is_paused = true
   @signal(:stop)
+
+  // Strays that come and go could do all their work between surveys. This one comes last, so that
+  // their parents can't start more. Other trees are spared it, since its time isn't subtracted.
+  if @has_brief_strays { _ = @survey() }
 }
 
 fn Tree.resume(edit self) {
@@ -135,7 +140,9 @@ fn Tree.survey(edit self) -> List<Process>? {
   live = family.filter(process => process.id.pid != shell.parent and not process.has_ended)
 
   // A survey can miss a live process, and one that was forgotten during a pause would stay frozen.
+  known = @strays.size
   @strays.retain(stray => live.any(process => process.id == stray) or procfs.is_alive(stray))
+  if @strays.size < known { @has_brief_strays = true }
 
   for process in live {
     if process.group == shell.id.pid or @strays.has(process.id) { continue }
