@@ -3,6 +3,7 @@ import exec { FakeChildren, FakeExec, FakeStreams, Script, Scripts }
 import sim
 import system { FakeDisk }
 import unix { Children, FakeProcess }
+import ./pacer { Pacer }
 
 with Fs, Disk, FileInfo, FileControl = FakeDisk.new()
 with Exec, Scripts = FakeExec.new(), Net = FakeStreams.new(), Children = FakeChildren.new()
@@ -15,7 +16,9 @@ data Task {
   parent: Int,
   group: Int,
   start_time: Int = 1,
-  ticks: Int = 0,
+  cpu_ms: Int = 0,
+  children_cpu_ms: Int = 0,  // Of those that it has waited for.
+  ignores_children: Bool = false,
   is_running: Bool = false,
   is_zombie: Bool = false,
   is_stopped: Bool = false,
@@ -42,14 +45,24 @@ fn Machine.publish(self) {
   ProcessControl.live_pids = @tasks.keys()
   for pid, task in @tasks {
     ProcessControl.start_times[pid] = task.start_time
-    state = if task.is_zombie { "Z" } else if task.is_running { "R" } else { "S" }
     io.make_folders("/proc/{pid}/task/{pid}")
-    io.save(
-      "/proc/{pid}/stat",
-      "{pid} (app) {state} {task.parent} {task.group} 0 0 0 0 0 0 0 0 {task.ticks} 0 0 0 0 0 1 0 {task.start_time}",
-    )
+    io.save("/proc/{pid}/stat", task.stat_line(pid))
     list_children(pid, @tasks.keys().filter(other => @tasks[other].parent == pid))
   }
+}
+
+// The fields are numbered as in proc(5).
+fn Task.stat_line(self, pid: Int) -> Text {
+  state = if @is_zombie { "Z" } else if @is_running { "R" } else { "S" }
+  var fields = List.filled(53, 0)
+  fields[4] = @parent
+  fields[5] = @group
+  fields[14] = @cpu_ms / 10
+  fields[16] = @children_cpu_ms / 10
+  fields[20] = 1
+  fields[22] = @start_time
+  fields[33] = if @ignores_children { 0x1_1000 } else { 0x1000 }  // SIGCHLD and SIGPIPE.
+  "{pid} (app) {state} {fields[4..].map(field => "{field}").join(" ")}"
 }
 
 fn list_children(parent: Int, children: [Int]) {
@@ -187,7 +200,7 @@ test "a member's CPU time is the sum of its processes', and it runs if any of th
     (keeper, 16),
     (stranger, 32),
   ] {
-    machine.tasks[pid].ticks = ticks
+    machine.tasks[pid].cpu_ms = 10 * ticks
   }
 
   running = each(shell, child, stray, orphan, stranger)
@@ -353,4 +366,38 @@ test "once strays are known to come and go, a pause stops every process, listed 
     machine.play(step, edit workload, now: at + 2)
     if step is :pause { expect machine.is_just_the_member_stopped() }
   }
+}
+
+// A process works for a few milliseconds, and then may end. If it isn't there, the shell starts it.
+data Turn { pid: Int, ms: Int, ends: Bool }
+
+// Returns the running time that's found by a look at the end of each turn, in milliseconds.
+fn running_ms_in(turns: [Turn], ignores_children: Bool) -> Int {
+  var (machine, workload) = start_among([])
+  machine.tasks[shell].ignores_children = ignores_children
+  var pacer = Pacer.new(50, workload.activity(0).cpu)
+  for turn in turns {
+    edit task = machine.tasks.get_or_insert(turn.pid, Task { parent: shell, group: shell })
+    task.cpu_ms += turn.ms
+    task.is_running = true
+    machine.publish()
+    pacer.observe(1000 * turn.ms, workload.activity(0))
+
+    machine.tasks[turn.pid].is_running = false
+    if turn.ends and machine.tasks.swap_remove(turn.pid) is some(ended) and not ignores_children {
+      machine.tasks[shell].children_cpu_ms += ended.cpu_ms
+    }
+  }
+
+  pacer.running_time() / 1000
+}
+
+test "the work of children that nobody waits for is running time" {
+  turns = List.filled(10, Turn { pid: helper, ms: 30, ends: true })
+  expect running_ms_in(turns, ignores_children: true) == 300
+}
+
+test "work that's spread over many processes is running time, though /proc rounds it away" {
+  turns = List.filled_by(20, at => Turn { pid: 200 + at, ms: 9, ends: false })
+  expect running_ms_in(turns, ignores_children: false) == 180
 }

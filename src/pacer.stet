@@ -100,12 +100,15 @@ pub fn Pacer.observe(edit self, elapsed: Micros, activity: Activity) {
   // The total dips for a moment when a helper exits, until its time passes to its parent.
   @latest_cpu = max(@latest_cpu, activity.cpu)
 
-  // Each measure alone can be too high. CPU time counts threads that run side by side twice, and
-  // being seen to run includes waiting for a CPU.
-  running_time = min(@seen_running, @latest_cpu - @first_cpu + cpu_rounding)
-  owed = running_time * @speedup / 100 - @paused
+  owed = @running_time() * @speedup / 100 - @paused
   @is_repaying = if @is_repaying { owed > 0 } else { owed >= shortest_pause }
   @is_pausing = activity.is_running and @is_repaying
+}
+
+// Each measure alone can be too high. CPU time counts threads that run side by side twice, and
+// being seen to run includes waiting for a CPU.
+pub fn Pacer.running_time(self) -> Int {
+  min(@seen_running, @latest_cpu - @first_cpu + cpu_rounding)
 }
 
 // Returns true if over a fifth of the pausing came too late, because the process runs in bursts
