@@ -401,3 +401,14 @@ test "work that's spread over many processes is running time, though /proc round
   turns = List.filled_by(20, at => Turn { pid: 200 + at, ms: 9, ends: false })
   expect running_ms_in(turns, ignores_children: false) == 180
 }
+
+type TurnMs = Int where 1 <= it <= 40
+type Turns = List<(u8, TurnMs, Bool)> where it.size <= 16
+
+test "all of a member's work is running time, whoever does it and however they end" (
+  drawn: Turns,
+  ignores_children: Bool,
+) {
+  turns = drawn.map(((worker, ms, ends)) => Turn { pid: 200 + Int(worker), ms, ends })
+  expect running_ms_in(turns, ignores_children) == turns.sum(turn => turn.ms)
+}
