@@ -25,6 +25,7 @@
 - A speedup of 30% means 30% less running time. It can be from 1 to 99.
 - A process's running time includes its threads and descendants. It's the smaller of their CPU time
   and the time that any of them was seen to run, so threads that run side by side count once.
+  CPU time that /proc may have rounded away or dropped is taken to have been used.
 - A round has two control runs, a placebo and each speedup of each process, in a random order.
 - A trial waits for the first job, warms up with its pauses on, and then counts from one completed
   job to the first that's completed after `--trial` has passed.

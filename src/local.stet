@@ -161,6 +161,10 @@ pub LocalWorkload is Workload {
     Activity {
       cpu: family.sum(process => process.cpu),
       is_running: family.any(process => process.is_running),
+      processes: family.size,
+      loses_cpu: family.any(
+        parent => parent.ignores_children and family.any(child => child.parent == parent.id.pid)
+      ),
     }
   }
 

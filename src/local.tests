@@ -206,7 +206,16 @@ test "a member's CPU time is the sum of its processes', and it runs if any of th
   running = each(shell, child, stray, orphan, stranger)
   machine.tasks[running].is_running = true
   machine.publish()
-  expect workload.activity(0) == Activity { cpu: 310_000, is_running: running != stranger }
+  expect workload.activity(0)
+    == Activity { cpu: 310_000, is_running: running != stranger, processes: 5 }
+}
+
+test "CPU time is lost only if a process that ignores SIGCHLD has a child" {
+  var (machine, workload) = start_among(descendants())
+  pid = each(shell, child)
+  machine.tasks[pid].ignores_children = true
+  machine.publish()
+  expect workload.activity(0).loses_cpu == (pid == shell)
 }
 
 test "a survey lists a member's processes until its command ends" {

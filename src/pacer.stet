@@ -8,16 +8,23 @@ import ./pauses { Micros }
 // The percentage of its running time that a process is imagined to save.
 pub type Speedup = Int where 0 <= it <= 99
 
-// /proc rounds user time and system time down to 10 ms each.
+// /proc rounds each process's user time and system time down to 10 ms each.
 const cpu_rounding: Micros = 20_000
 
 // Partners take a moment to wake, which no pause measures, so very short pauses aren't worth it.
 const shortest_pause: Micros = 1000
 
+// Linux has no more pids than this.
+type ProcessCount = Int where 0 <= it <= 1 << 22
+
 // One look at the chosen process.
 pub data Activity {
   cpu: Micros,       // The CPU time that it has used since it started.
   is_running: Bool,  // Whether any of its threads is on a CPU or waiting for one.
+  // How many processes `cpu` was added up from.
+  processes: ProcessCount = 1,
+  // Nobody will wait for one of them, so its part of `cpu` is lost when it ends.
+  loses_cpu: Bool = false,
 }
 
 // What a look saw, and the time since the one before it.
@@ -27,15 +34,27 @@ spec fn time_seen_running(looks: [Look]) -> Int {
   looks.sum(look => if look.activity.is_running { look.elapsed } else { 0 })
 }
 
-spec fn highest_cpu(first_cpu: Int, looks: [Look]) -> Int {
-  last = looks.last() else return first_cpu
-  max(highest_cpu(first_cpu, looks[..looks.size - 1]), last.activity.cpu)
+spec fn time_losing_cpu(looks: [Look]) -> Int {
+  looks.sum(look => if look.activity.is_running and look.activity.loses_cpu {
+    look.elapsed
+  } else {
+    0
+  })
 }
 
-// The running time that the looks show: the time that the process was seen to run, or the CPU time
-// that it has gained if that's smaller, allowing 20 ms for /proc's rounding.
+// Allows 20 ms for the rounding of each process's time.
+spec fn highest_cpu(first_cpu: Int, looks: [Look]) -> Int {
+  last = looks.last() else return first_cpu
+  max(
+    highest_cpu(first_cpu, looks[..looks.size - 1]),
+    last.activity.cpu + 20_000 * last.activity.processes,
+  )
+}
+
+// The running time that the looks show: the time that the process was seen to run, or the most CPU
+// time that it can have gained if that's smaller.
 pub spec fn running_time_in(first_cpu: Int, looks: [Look]) -> Int {
-  min(time_seen_running(looks), highest_cpu(first_cpu, looks) - first_cpu + 20_000)
+  min(time_seen_running(looks), highest_cpu(first_cpu, looks) - first_cpu + time_losing_cpu(looks))
 }
 
 spec fn longest_look(looks: [Look]) -> Int {
@@ -52,11 +71,13 @@ pub type Pacer {
   // next burst. Otherwise pauses drift to the ends of bursts, where they're most often wasted.
   is_repaying: Bool = false,
   seen_running: Size = 0,
+  losing_cpu: Size = 0,  // The part of `seen_running` that /proc may keep no record of.
   pub readonly first_cpu: Micros,
-  latest_cpu: Micros,
+  latest_cpu: Size,  // Rounded up.
   pub readonly looks: ProofOnly<List<Look>> = proof_only([]),
 }
   claim @seen_running == time_seen_running(@looks)
+  claim @losing_cpu == time_losing_cpu(@looks)
   claim @latest_cpu == highest_cpu(@first_cpu, @looks)
 
   // A pause starts or goes on only if the share isn't used up.
@@ -90,15 +111,19 @@ pub fn Pacer.observe(edit self, elapsed: Micros, activity: Activity) {
 
   @looks = proof_only(@looks + [Look { elapsed, activity }])
 
-  if @is_pausing {
+  was_pausing = replace(edit @is_pausing, false)
+  if was_pausing {
     @paused += elapsed
     if not activity.is_running { @paused_while_idle += elapsed }
   }
 
-  if activity.is_running { @seen_running += elapsed }
+  if activity.is_running {
+    @seen_running += elapsed
+    if activity.loses_cpu { @losing_cpu += elapsed }
+  }
 
   // The total dips for a moment when a helper exits, until its time passes to its parent.
-  @latest_cpu = max(@latest_cpu, activity.cpu)
+  @latest_cpu = max(@latest_cpu, activity.cpu + cpu_rounding * activity.processes)
 
   owed = @running_time() * @speedup / 100 - @paused
   @is_repaying = if @is_repaying { owed > 0 } else { owed >= shortest_pause }
@@ -108,7 +133,7 @@ pub fn Pacer.observe(edit self, elapsed: Micros, activity: Activity) {
 // Each measure alone can be too high. CPU time counts threads that run side by side twice, and
 // being seen to run includes waiting for a CPU.
 pub fn Pacer.running_time(self) -> Int {
-  min(@seen_running, @latest_cpu - @first_cpu + cpu_rounding)
+  min(@seen_running, @latest_cpu - @first_cpu + @losing_cpu)
 }
 
 // Returns true if over a fifth of the pausing came too late, because the process runs in bursts

@@ -5,6 +5,9 @@ import ./pauses { Micros }
 // Linux reports CPU time in hundredths of a second, whatever the kernel's own tick.
 const micros_per_tick = 10_000
 
+// SIGCHLD is signal 17.
+const child_signal_bit = 1 << 16
+
 // With its start time, a pid names one process even after the number has been reused.
 pub data ProcessId { pid: Int, start_time: Int }
 
@@ -17,6 +20,8 @@ pub data Process {
   cpu: Micros,       // Includes all its threads, and the children that it has waited for.
   is_running: Bool,  // On a CPU or waiting for one.
   has_ended: Bool,   // Still listed, but only because its parent hasn't waited for it.
+  // It ignores SIGCHLD, so its children vanish as they end, and their CPU time goes with them.
+  ignores_children: Bool,
 }
 
 // Parses the `stat` file of a process or a thread, whose fields proc(5) numbers from 1.
@@ -41,6 +46,7 @@ fn parse_stat(line: [u8]) -> Process? {
     is_running: state == "R",
     // A process whose first thread has exited shows as a zombie while the others go on.
     has_ended: (state == "Z" or state == "X") and threads <= 1,
+    ignores_children: (try field(fields, 33)) & child_signal_bit != 0,
   }
 }
 

@@ -116,6 +116,7 @@ pub Simulated is Workload {
         cpu: 0,
         is_running: false,
         has_ended: false,
+        ignores_children: false,
       })
     }
 
