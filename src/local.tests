@@ -4,6 +4,7 @@ import sim
 import system { FakeDisk }
 import unix { Children, FakeProcess }
 import ./pacer { Pacer }
+import ./roster { Death, Roster }
 
 with Fs, Disk, FileInfo, FileControl = FakeDisk.new()
 with Exec, Scripts = FakeExec.new(), Net = FakeStreams.new(), Children = FakeChildren.new()
@@ -17,7 +18,9 @@ data Task {
   group: Int,
   start_time: Int = 1,
   cpu_ms: Int = 0,
-  children_cpu_ms: Int = 0,  // Of those that it has waited for.
+  // The totals of the children that it has waited for.
+  children_cpu_ms: Int = 0,
+  children_faults: Int = 0,
   ignores_children: Bool = false,
   is_running: Bool = false,
   is_zombie: Bool = false,
@@ -57,6 +60,7 @@ fn Task.stat_line(self, pid: Int) -> Text {
   var fields = List.filled(53, 0)
   fields[4] = @parent
   fields[5] = @group
+  fields[11] = @children_faults
   fields[14] = @cpu_ms / 10
   fields[16] = @children_cpu_ms / 10
   fields[20] = 1
@@ -420,4 +424,16 @@ test "all of a member's work is running time, whoever does it and however they e
 ) {
   turns = drawn.map(((worker, ms, ends)) => Turn { pid: 200 + Int(worker), ms, ends })
   expect running_ms_in(turns, ignores_children) == turns.sum(turn => turn.ms)
+}
+
+fn begin_roster(edit workload: LocalWorkload, has_helpers: Bool) -> Roster {
+  Roster.begin(edit workload, [Member { name: "api", command: "serve", has_helpers }])
+}
+
+test "a child that starts and dies between two checks is a death" {
+  var (machine, workload) = start_among(descendants())
+  var listed = begin_roster(edit workload, has_helpers: false)
+  machine.tasks[child].children_faults += 20
+  machine.publish()
+  expect listed.check(edit workload) fails Death
 }
