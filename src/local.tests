@@ -28,7 +28,10 @@ data Task {
   signals: List<SignalKind> = [],
 }
 
-data Machine { tasks: Map<Int, Task> }
+data Machine {
+  tasks: Map<Int, Task>,
+  deaths: Int = 0,  // Among the member's processes.
+}
 
 // Adds the keeper and the shell to `others`, and starts a member that has them.
 fn start_among(others: [(Int, Task)], ignores_signals: Bool = false) -> (Machine, LocalWorkload) {
@@ -307,6 +310,7 @@ type Pid = Int where 11 <= it <= 14
 
 type Step =
   | fork(parent: Pid, child: Pid)  // From the shell, if there's no such parent.
+  | fork_and_exit(parent: Pid, child: Pid)
   | start_stranger(Pid)
   | leave_group(Pid)
   | exit(Pid)
@@ -323,6 +327,10 @@ fn Machine.change(edit self, step: Step, now: Int) {
       parent: Int = if @tasks.has(from) { from } else { shell }
       @tasks[pid] = Task { parent, group: @tasks[parent].group, start_time: now }
     }
+    :fork_and_exit(from, pid) => if not @tasks.has(pid) {
+      @change(:fork(from, pid), now)
+      @change(:exit(pid), now)
+    }
     :start_stranger(pid) => if not @tasks.has(pid) {
       @tasks[pid] = Task { parent: 1, group: 1, start_time: now }
     }
@@ -330,6 +338,8 @@ fn Machine.change(edit self, step: Step, now: Int) {
       task.group = pid
     }
     :exit(pid) => if @tasks.swap_remove(pid) is some(ended) {
+      if ended.group != 1 { @deaths += 1 }
+      if edit @tasks.get(ended.parent) is some(parent) { parent.children_faults += 20 }
       for other in @tasks.keys() {
         if @tasks[other].parent == pid {
           @tasks[other].parent = if ended.group == 1 { 1 } else { keeper }
@@ -436,4 +446,24 @@ test "a child that starts and dies between two checks is a death" {
   machine.tasks[child].children_faults += 20
   machine.publish()
   expect listed.check(edit workload) fails Death
+}
+
+test "a check fails just when one of the member's processes has ended, however brief" (
+  steps: Steps,
+) {
+  var (machine, workload) = start_among(descendants())
+
+  // This one ended before the first job.
+  machine.change(:exit(child), now: 1)
+  var listed = begin_roster(edit workload, has_helpers: false)
+  for at, step in steps + [:survey] {
+    machine.change(step, now: at + 2)
+    if step is not :survey { continue }
+    if machine.deaths > 1 {
+      expect listed.check(edit workload) fails Death
+      return
+    }
+
+    expect listed.check(edit workload) succeeds
+  }
 }
