@@ -34,7 +34,8 @@
 - A command may never end during a trial. Its other processes may end before the first job. With
   `--helpers` they may end later too, unless they have lasted through the whole warm-up. So with
   `--warm-up 0s`, a helper that's alive at the first job may not end.
-- Processes are listed every 20 ms. One that starts and ends in between isn't noticed.
+- Processes are listed every 20 ms. One that starts and ends in between is noticed only if its
+  parent waits for it.
 - A process outside its command's process group isn't paused until it has been listed. Once such a
   process has ended, that command's processes are listed at the start of every pause too.
 - A trial is also discarded if the count goes back, the log is cut or replaced, no job comes within

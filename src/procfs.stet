@@ -22,6 +22,8 @@ pub data Process {
   has_ended: Bool,   // Still listed, but only because its parent hasn't waited for it.
   // It ignores SIGCHLD, so its children vanish as they end, and their CPU time goes with them.
   ignores_children: Bool,
+  // The page faults of the children that it has waited for. Even the briefest child has some.
+  children_faults: Int,
 }
 
 // Parses the `stat` file of a process or a thread, whose fields proc(5) numbers from 1.
@@ -47,6 +49,7 @@ fn parse_stat(line: [u8]) -> Process? {
     // A process whose first thread has exited shows as a zombie while the others go on.
     has_ended: (state == "Z" or state == "X") and threads <= 1,
     ignores_children: (try field(fields, 33)) & child_signal_bit != 0,
+    children_faults: try field(fields, 11),
   }
 }
 

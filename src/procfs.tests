@@ -4,7 +4,7 @@ import system { FakeDisk }
 const rest = "18446744073709551615 94454958141440 94454958161321 140720892247264 0 0 0 0 65536 0 0 0 0 17 3 0 0 0 0 0 94454958177328 94454958178944 94455015596032 140720892254719 140720892254760 140720892254760 140720892256235 0"
 
 fn stat_line(pid: Int, state: Str, name: Str = "app", threads: Int = 1, parent: Int = 7) -> Text {
-  "{pid} ({name}) {state} {parent} 8 9 0 -1 4194304 103 0 0 0 100 20 3 4 20 0 {threads} 0 8218 3133440 382 {rest}\n"
+  "{pid} ({name}) {state} {parent} 8 9 0 -1 4194304 103 56 0 0 100 20 3 4 20 0 {threads} 0 8218 3133440 382 {rest}\n"
 }
 
 test "a stat line is read, whatever the process calls itself" {
@@ -19,6 +19,7 @@ test "a stat line is read, whatever the process calls itself" {
     is_running: true,
     has_ended: false,
     ignores_children: true,
+    children_faults: 56,
   }
 }
 

@@ -1,10 +1,14 @@
 // Notices when a process dies or restarts. A restart is a death too, since the old process is gone.
-import ./procfs { ProcessId }
+import ./procfs { Process, ProcessId }
+import ./traces { Traces }
 import ./workload { Member, Workload }
 
-pub type Death = command_ended(member: Text) | process_ended(member: Text, process: Text)
+pub type Death =
+  | command_ended(member: Text)
+  | process_ended(member: Text, process: Text)
+  | child_ended(member: Text, parent: Text)  // It was too brief to be listed.
 
-data Resident { member: Text, process: Text }
+data Resident { member: Text, process: Process }
 
 pub type Roster {
   members: List<Member>,
@@ -12,6 +16,7 @@ pub type Roster {
   required: Map<ProcessId, Resident> = Map(),
   // The first processes of members that have helpers. Those that outlast the warm-up are required.
   on_probation: Map<ProcessId, Resident> = Map(),
+  traces: Traces = Traces.new(),
 }
 
 spec fn has_all(list: Map<ProcessId, Resident>, some_of: Map<ProcessId, Resident>) -> Bool {
@@ -40,6 +45,7 @@ pub fn Roster.begin<W: Workload>(edit workload: W, members: [Member]) -> Roster 
   var roster = Roster { members: copy members }
   for at, member in members {
     found = residents(edit workload, at, member)
+    for _, resident in found { _ = roster.traces.update(resident.process) }
     if member.has_helpers {
       add_all(edit roster.on_probation, found)
     } else {
@@ -74,18 +80,28 @@ pub fn Roster.check<W: Workload>(edit self, edit workload: W) {
     every id, _ in @required { is_alive(_, id) returned true }
   }
 
+  var death: Death? = none
   for at, member in @members {
     found = residents(edit workload, at, member)
     if not member.has_helpers { add_all(edit @required, found) }
+    for _, resident in found {
+      if @traces.update(resident.process) is some(:child_ended) and not member.has_helpers {
+        death = :child_ended(member.name, resident.process.name)
+      }
+    }
   }
 
   for id, resident in @required {
-    if is_alive(workload, id) { continue }
-
-    // A command that has ended since its survey takes its processes with it, and is the real cause.
-    check_commands(edit workload, @members)
-    fail Death.process_ended(resident.member, resident.process)
+    if not is_alive(workload, id) {
+      death = :process_ended(resident.member, resident.process.name)
+    }
   }
+
+  cause = death else return
+
+  // A command that has ended since its survey takes its processes with it, and is the real cause.
+  check_commands(edit workload, @members)
+  fail cause
 }
 
 fn add_all(edit list: Map<ProcessId, Resident>, found: Map<ProcessId, Resident>) {
@@ -99,8 +115,5 @@ fn is_alive<W: Workload>(workload: W, id: ProcessId) -> Bool { workload.is_alive
 
 fn residents<W: Workload>(edit workload: W, at: Size, member: Member) -> Map<ProcessId, Resident> {
   processes = workload.survey(at) else fail Death.command_ended(member.name)
-  Map.of(
-    processes,
-    process => (process.id, Resident { member: member.name, process: process.name }),
-  )
+  Map.of(processes, process => (process.id, Resident { member: member.name, process }))
 }

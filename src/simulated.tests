@@ -117,6 +117,7 @@ pub Simulated is Workload {
         is_running: false,
         has_ended: false,
         ignores_children: false,
+        children_faults: 0,
       })
     }
 
