@@ -17,6 +17,8 @@ data Task {
   parent: Int,
   group: Int,
   start_time: Int = 1,
+  name: Text = "app",
+  stack: Int = 0x7ffc_0000_0000,  // It moves when a program is loaded.
   cpu_ms: Int = 0,
   // The totals of the children that it has waited for.
   children_cpu_ms: Int = 0,
@@ -68,8 +70,10 @@ fn Task.stat_line(self, pid: Int) -> Text {
   fields[16] = @children_cpu_ms / 10
   fields[20] = 1
   fields[22] = @start_time
+  fields[26] = 0x40_0000
+  fields[28] = @stack
   fields[33] = if @ignores_children { 0x1_1000 } else { 0x1000 }  // SIGCHLD and SIGPIPE.
-  "{pid} (app) {state} {fields[4..].map(field => "{field}").join(" ")}"
+  "{pid} ({@name}) {state} {fields[4..].map(field => "{field}").join(" ")}"
 }
 
 fn list_children(parent: Int, children: [Int]) {
@@ -444,6 +448,14 @@ test "a child that starts and dies between two checks is a death" {
   var (machine, workload) = start_among(descendants())
   var listed = begin_roster(edit workload, has_helpers: false)
   machine.tasks[child].children_faults += 20
+  machine.publish()
+  expect listed.check(edit workload) fails Death
+}
+
+test "a process that loads its program again has restarted" {
+  var (machine, workload) = start_among(descendants())
+  var listed = begin_roster(edit workload, has_helpers: false)
+  machine.tasks[child].stack += 4096
   machine.publish()
   expect listed.check(edit workload) fails Death
 }

@@ -43,6 +43,10 @@ expect_all_discarded("last's process", first=FIRST, last=f"{LAST} & while :; do 
 SUPERVISOR = after_100_jobs("os.fork() or os._exit(1); os.wait(); time.sleep(600)")
 expect_all_discarded("boss's process", first=FIRST, last=LAST, boss=SUPERVISOR)
 
+# A process restarts itself, and so keeps its pid.
+RELOAD = after_100_jobs("os.execv(sys.executable, sys.orig_argv)")
+expect_all_discarded("app's process", first=FIRST, last=LAST, app=RELOAD)
+
 # A shell loop that starts a process for each job is fine once that's declared.
 LOOP = "while :; do sleep 0.02; done"
 with fresh_folder():
