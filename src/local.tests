@@ -479,3 +479,43 @@ test "a check fails just when one of the member's processes has ended, however b
     expect listed.check(edit workload) succeeds
   }
 }
+
+// What a process does between two checks.
+type Turnover = nothing | rename | load_same_program | load_other_program
+
+type Turnovers = List<Turnover> where it.size <= 8
+
+test "a process that must last has restarted just when it has loaded a program" (
+  turnovers: Turnovers,
+  has_helpers: Bool,
+) {
+  var (machine, workload) = start_among(descendants())
+  pid = each(shell, child, orphan)
+  var listed = begin_roster(edit workload, has_helpers)
+  listed.check(edit workload)
+  listed.end_warm_up(workload)
+
+  for turnover in turnovers {
+    is_restart = turnover is :load_same_program | :load_other_program
+    if is_restart { machine.tasks[pid].stack += 4096 }
+    if turnover is :rename | :load_other_program { machine.tasks[pid].name += "+" }
+    machine.publish()
+
+    if is_restart {
+      expect listed.check(edit workload) fails Death
+      return
+    }
+
+    expect listed.check(edit workload) succeeds
+  }
+}
+
+test "a new process may pass through a wrapper on the way to its program" {
+  var (machine, workload) = start_among([])
+  var listed = begin_roster(edit workload, has_helpers: false)
+  for at, name in ["sh", "env", "worker"] {
+    machine.tasks[child] = Task { parent: shell, group: shell, name, stack: 4096 * (at + 1) }
+    machine.publish()
+    expect listed.check(edit workload) succeeds
+  }
+}
