@@ -34,6 +34,9 @@
 - A command may never end during a trial. Its other processes may end before the first job. With
   `--helpers` they may end later too, unless they have lasted through the whole warm-up. So with
   `--warm-up 0s`, a helper that's alive at the first job may not end.
+- A process that loads a program by exec has restarted. A wrapper such as `env` is let off: it's a
+  program that was listed at most once, and whose successor has another name. With `--helpers`, an exec
+  counts only after the warm-up.
 - Processes are listed every 20 ms. One that starts and ends in between is noticed only if its
   parent waits for it.
 - A process outside its command's process group isn't paused until it has been listed. Once such a

@@ -135,6 +135,7 @@ fn explain(reason: Discard) -> Text {
     :death(:command_ended(member)) => "{member} exited"
     :death(:process_ended(member, process)) =>
       "{member}'s process {process} died or restarted (if it's meant to be brief, see --helpers)"
+    :death(:process_restarted(member, process)) => "{member}'s process {process} restarted itself"
     :death(:child_ended(member, parent)) =>
       "{member}'s process {parent} had a child that died (if it's meant to be brief, see --helpers)"
     :no_jobs => "no job was completed within --patience"

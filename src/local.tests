@@ -19,6 +19,7 @@ data Task {
   start_time: Int = 1,
   name: Text = "app",
   stack: Int = 0x7ffc_0000_0000,  // It moves when a program is loaded.
+  is_loading: Bool = false,
   cpu_ms: Int = 0,
   // The totals of the children that it has waited for.
   children_cpu_ms: Int = 0,
@@ -70,7 +71,7 @@ fn Task.stat_line(self, pid: Int) -> Text {
   fields[16] = @children_cpu_ms / 10
   fields[20] = 1
   fields[22] = @start_time
-  fields[26] = 0x40_0000
+  fields[26] = if @is_loading { 0 } else { 0x40_0000 }
   fields[28] = @stack
   fields[33] = if @ignores_children { 0x1_1000 } else { 0x1000 }  // SIGCHLD and SIGPIPE.
   "{pid} ({@name}) {state} {fields[4..].map(field => "{field}").join(" ")}"
@@ -458,6 +459,18 @@ test "a process that loads its program again has restarted" {
   machine.tasks[child].stack += 4096
   machine.publish()
   expect listed.check(edit workload) fails Death
+}
+
+test "a check in the middle of an exec leaves the restart to the next one" {
+  var (machine, workload) = start_among(descendants())
+  var listed = begin_roster(edit workload, has_helpers: false)
+  machine.tasks[child] = Task { parent: shell, group: shell, stack: 4096, is_loading: true }
+  machine.publish()
+  expect listed.check(edit workload) succeeds
+
+  machine.tasks[child].is_loading = false
+  machine.publish()
+  expect listed.check(edit workload) fails Death.process_restarted("api", "app")
 }
 
 test "a check fails just when one of the member's processes has ended, however brief" (

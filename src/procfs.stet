@@ -24,6 +24,8 @@ pub data Process {
   ignores_children: Bool,
   // The page faults of the children that it has waited for. Even the briefest child has some.
   children_faults: Int,
+  // Where its program's stack starts, which is chosen at random by each exec.
+  stack: Int?,
 }
 
 // Parses the `stat` file of a process or a thread, whose fields proc(5) numbers from 1.
@@ -38,6 +40,9 @@ fn parse_stat(line: [u8]) -> Process? {
   var ticks = 0
   for number in 14..=17 { ticks = try ticks.checked_add(try field(fields, number)) }
 
+  // The code's address is 0 while there's no program, and 1 if addresses are hidden.
+  has_program = (try field(fields, 26)) > 1
+
   Process {
     id: ProcessId { pid: try pid.trim().to_int(), start_time: try field(fields, 22) },
     name: name.utf8_lossy(),
@@ -50,6 +55,7 @@ fn parse_stat(line: [u8]) -> Process? {
     has_ended: (state == "Z" or state == "X") and threads <= 1,
     ignores_children: (try field(fields, 33)) & child_signal_bit != 0,
     children_faults: try field(fields, 11),
+    stack: if has_program { try field(fields, 28) } else { none },
   }
 }
 

@@ -20,6 +20,7 @@ test "a stat line is read, whatever the process calls itself" {
     has_ended: false,
     ignores_children: true,
     children_faults: 56,
+    stack: 140720892247264,
   }
 }
 

@@ -1,4 +1,4 @@
-// Notices when a process dies or restarts. A restart is a death too, since the old process is gone.
+// Notices when a process dies or restarts. A restart is a death too, since the old program is gone.
 import ./procfs { Process, ProcessId }
 import ./traces { Traces }
 import ./workload { Member, Workload }
@@ -6,7 +6,8 @@ import ./workload { Member, Workload }
 pub type Death =
   | command_ended(member: Text)
   | process_ended(member: Text, process: Text)
-  | child_ended(member: Text, parent: Text)  // It was too brief to be listed.
+  | process_restarted(member: Text, process: Text)  // By exec, so its pid is the same.
+  | child_ended(member: Text, parent: Text)         // It was too brief to be listed.
 
 data Resident { member: Text, process: Process }
 
@@ -67,7 +68,7 @@ pub fn Roster.end_warm_up<W: Workload>(edit self, workload: W) {
   }
 }
 
-// Fails if a required process has ended, and takes note of new ones.
+// Fails if a required process has ended or restarted, and takes note of new ones.
 pub fn Roster.check<W: Workload>(edit self, edit workload: W) {
   // No process is ever let off, and each that's seen is required unless its member has helpers.
   claim @members == old @members and has_all(@required, old @required)
@@ -84,9 +85,12 @@ pub fn Roster.check<W: Workload>(edit self, edit workload: W) {
   for at, member in @members {
     found = residents(edit workload, at, member)
     if not member.has_helpers { add_all(edit @required, found) }
-    for _, resident in found {
-      if @traces.update(resident.process) is some(:child_ended) and not member.has_helpers {
-        death = :child_ended(member.name, resident.process.name)
+    for id, resident in found {
+      name = resident.process.name
+      match @traces.update(resident.process) {
+        some(:restarted) if @required.has(id) => death = :process_restarted(member.name, name)
+        some(:child_ended) if not member.has_helpers => death = :child_ended(member.name, name)
+        else => {}
       }
     }
   }

@@ -118,6 +118,7 @@ pub Simulated is Workload {
         has_ended: false,
         ignores_children: false,
         children_faults: 0,
+        stack: none,
       })
     }
 
