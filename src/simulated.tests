@@ -36,6 +36,7 @@ pub data Simulated {
   pause_lag: SignalLag = SignalLag {},
   resume_lag: SignalLag = SignalLag {},
   stalls_at_ms: Int? = none,
+  stall_ms: Int = Int.max_value(),
   count_resets_at_ms: Int? = none,
 }
 
@@ -56,7 +57,7 @@ pub fn Simulated.members(self) -> List<Member> {
 fn Simulated.catch_up(edit self) {
   while @age_ms < (Clock.monotonic() - @started).ms() {
     @age_ms += 1
-    if @stalls_at_ms is some(time) and @age_ms >= time { continue }
+    if @stalls_at_ms is some(time) and 0 <= @age_ms - time < @stall_ms { continue }
     if @stages.any(stage => stage.is_paused) { @paused_ms += 1 }
 
     is_working = @stages.map(stage => stage.queue > 0 and not stage.is_paused)

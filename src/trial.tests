@@ -94,6 +94,11 @@ test "a workload that never starts, or stalls, is discarded" {
   expect run(edit workload, :speed_up(0, 50)) fails Discard.no_jobs
 }
 
+test "a stall that outlasts the patience is discarded, even if jobs come again" {
+  var workload = Simulated { ..Simulated.new([20, 30], 1), stalls_at_ms: 1000, stall_ms: 2000 }
+  expect run(edit workload, :control) fails Discard.no_jobs
+}
+
 test "a count may go back before the first job, but not after" {
   var early = Simulated { ..Simulated.new([20, 30], 1), count_resets_at_ms: 10 }
   expect run(edit early, :control).jobs == 61
