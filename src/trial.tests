@@ -99,6 +99,23 @@ test "a stall that outlasts the patience is discarded, even if jobs come again" 
   expect run(edit workload, :control) fails Discard.no_jobs
 }
 
+type StallStartMs = Int where 100 <= it <= 3500
+type StallMs = Int where 0 <= it <= 2000
+
+test "a trial is kept just when no two jobs are further apart than the patience" (
+  stalls_at_ms: StallStartMs,
+  drawn_ms: StallMs,
+) {
+  // Jobs are 50 ms apart otherwise.
+  stall_ms: Int = each(drawn_ms, 950, 951)
+  var workload = Simulated { ..Simulated.new([20, 30], 1), stalls_at_ms, stall_ms }
+  if 50 + stall_ms <= timing.patience.ms() {
+    expect run(edit workload, :control) succeeds
+  } else {
+    expect run(edit workload, :control) fails Discard.no_jobs
+  }
+}
+
 test "a count may go back before the first job, but not after" {
   var early = Simulated { ..Simulated.new([20, 30], 1), count_resets_at_ms: 10 }
   expect run(edit early, :control).jobs == 61
