@@ -41,8 +41,8 @@
   parent waits for it.
 - A process outside its command's process group isn't paused until it has been listed. Once such a
   process has ended, that command's processes are listed at the start of every pause too.
-- A trial is also discarded if the count goes back, the log is cut or replaced, no job comes within
-  `--patience`, or the tool itself is held up for over half a second.
+- A trial is also discarded if the count goes back, the log is cut or replaced, any job takes longer than
+  `--patience` to come (pauses included), or the tool itself is held up for over half a second.
 - If the first three trials are all discarded, the tool gives up.
 - A clear drop in the rate is shown as a negative gain.
 - The placebo gets a caution if its change is clear and at least 5%. It doesn't alter any prediction.

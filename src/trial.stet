@@ -58,12 +58,14 @@ type Trial {
   pacer: Pacer,
   roster: Roster,
   roster_checked: Micros,
+  patience: Duration,
   // When each of `partners` was paused. It's empty while they run.
   paused_at: List<Micros> = [],
   pauses: List<Span> = [],
   // As of the latest look.
   now: Micros,
   jobs: Size = 0,
+  latest_job: Micros,
 }
 
 table is_paused_in(treatment: Treatment, member: Size) -> Bool {
@@ -123,7 +125,9 @@ fn run_trial<W: Workload>(
     pacer: Pacer.new(speedup, activity_of(workload, watched).cpu),
     roster: Roster.begin(edit workload, members),
     roster_checked: start,
+    patience: timing.patience,
     now: start,
+    latest_job: start,
   }
 
   // The warm-up has pauses too, so that queues settle at the lengths that they'd have.
@@ -131,10 +135,10 @@ fn run_trial<W: Workload>(
   trial.roster.end_warm_up(workload)
 
   // The window opens and closes just as a job completes, so it holds no part of an uncounted job.
-  trial.run_to_next_job(edit workload, timing.patience)
+  trial.run_to_next_job(edit workload)
   (from, earlier_jobs) = (trial.now, trial.jobs)
   trial.run_for(edit workload, timing.length)
-  trial.run_to_next_job(edit workload, timing.patience)
+  trial.run_to_next_job(edit workload)
   trial.resume_partners(edit workload)
   trial.roster.check(edit workload)
 
@@ -174,12 +178,9 @@ fn Trial.run_for<W: Workload>(edit self, edit workload: W, length: Duration) {
   while @now - start < length.micros() { @look(edit workload) }
 }
 
-fn Trial.run_to_next_job<W: Workload>(edit self, edit workload: W, patience: Duration) {
-  (start, jobs) = (@now, @jobs)
-  while @jobs == jobs {
-    if @now - start >= patience.micros() { fail Discard.no_jobs }
-    @look(edit workload)
-  }
+fn Trial.run_to_next_job<W: Workload>(edit self, edit workload: W) {
+  jobs = @jobs
+  while @jobs == jobs { @look(edit workload) }
 }
 
 fn Trial.look<W: Workload>(edit self, edit workload: W) {
@@ -204,6 +205,8 @@ fn Trial.look<W: Workload>(edit self, edit workload: W) {
   @jobs += jobs
   before = replace(edit @now, Clock.monotonic_micros())
   if @now - before > longest_gap.micros() { fail Discard.held_up }
+  if jobs > 0 { @latest_job = @now }
+  if @now - @latest_job >= @patience.micros() { fail Discard.no_jobs }
 
   @pacer.observe(@now - before, activity_of(workload, @watched))
   if @pacer.is_pausing { @pause_partners(edit workload) } else { @resume_partners(edit workload) }

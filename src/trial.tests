@@ -106,10 +106,11 @@ test "a trial is kept just when no two jobs are further apart than the patience"
   stalls_at_ms: StallStartMs,
   drawn_ms: StallMs,
 ) {
-  // Jobs are 50 ms apart otherwise.
+  // Jobs are 50 ms apart otherwise, but the first isn't seen until 60 ms.
+  usual_gap_ms = if stalls_at_ms <= 100 { 40 } else { 50 }
   stall_ms: Int = each(drawn_ms, 950, 951)
   var workload = Simulated { ..Simulated.new([20, 30], 1), stalls_at_ms, stall_ms }
-  if 50 + stall_ms <= timing.patience.ms() {
+  if usual_gap_ms + stall_ms <= timing.patience.ms() {
     expect run(edit workload, :control) succeeds
   } else {
     expect run(edit workload, :control) fails Discard.no_jobs
