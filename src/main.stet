@@ -21,6 +21,11 @@ fn run(given: Options) -> u8 {
       and every candidate in candidates { given.run.get(candidate.0)?.0 == candidate.1 }
   }
 
+  // Once there are results, each chart is attempted, whatever becomes of the other.
+  claim after analysis.analyze returned some(_) {
+    io.write_stdout called and (given.svg is none or io.save called)
+  }
+
   if not procfs.lists_children() {
     return io.report(1, "whatif: this kernel's /proc doesn't list a process's children")
   }
