@@ -40,11 +40,11 @@ fn run(given: Options) -> u8 {
 
   // After Ctrl-C, this still shows what the completed trials found.
   as_cleanup(() => {
-    io.write_stdout(report.text(analyzed))
+    var exit_code: u8 = 0
+    io.write_stdout(report.text(analyzed)) catch e { exit_code = io.report(1, "whatif: {e}") }
     if given.svg is some(file) { io.save(file.path(), chart.svg(analyzed)) }
+    exit_code
   })
-
-  0
 }
 
 fn main() -> u8 {
