@@ -1,5 +1,5 @@
 // These tests run the real main on a simulated machine. The scripts in test/ use real processes.
-import server/scenarios { run_command }
+import server/scenarios { run_command, write_file }
 
 test "a mistake on the command line is explained, and nothing is run" with scenarios {
   two = "-r a=x -r b=y"
@@ -22,6 +22,17 @@ test "a mistake on the command line is explained, and nothing is run" with scena
       result = run_command(arguments)
       expect (result.exit_code, result.stdout) == (2, "")
       expect result.stderr.contains(message)
+    }
+  })
+}
+
+test "the picture may not replace the job file, however that's spelled" with scenarios {
+  scenarios.run(main, autostart: false, () => {
+    write_file("jobs", "7\n")
+    for option in ["--job-log", "--job-counter"] {
+      result = run_command("-r a=x -r b=y {option} jobs --svg ./jobs")
+      expect result.exit_code == 2
+      expect result.stderr.contains("--svg names the file that counts the jobs")
     }
   })
 }
