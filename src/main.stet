@@ -42,7 +42,7 @@ fn run(given: Options) -> u8 {
   as_cleanup(() => {
     var exit_code: u8 = 0
     io.write_stdout(report.text(analyzed)) catch e { exit_code = io.report(1, "whatif: {e}") }
-    if given.svg is some(file) { io.save(file.path(), chart.svg(analyzed)) }
+    if given.picture() is some(path) { io.save(path, chart.svg(analyzed)) }
     exit_code
   })
 }

@@ -1,5 +1,6 @@
 // The command line.
 import cli
+import io
 import ./jobs { JobFile }
 import ./pacer { Speedup }
 import ./trial { Timing }
@@ -35,6 +36,10 @@ pub Options is cli.Cli {
 pub fn read() -> Options {
   options = cli.read<Options>("whatif")
   if options.mistake() is some(message) { fail cli.invalid("whatif", message) }
+  if options.would_overwrite_job_file() {
+    fail cli.invalid("whatif", "--svg names the file that counts the jobs")
+  }
+
   options
 }
 
@@ -55,6 +60,14 @@ fn Options.mistake(self) -> LogLine? {
   }
 
   none
+}
+
+pub fn Options.picture(self) -> Path? { @svg?.path() }
+
+// A path that can't be examined is reported when it's used.
+fn Options.would_overwrite_job_file(self) -> Bool {
+  (some(picture), some(jobs)) = (@picture(), @job_log else @job_counter) else return false
+  io.is_same_file(picture, jobs.path()) catch _ { false }
 }
 
 pub fn Options.members(self) -> List<Member> {
