@@ -1,5 +1,6 @@
 #!/usr/bin/env python3
 """Checks who is paused, and that no process outlives the tool, however it ends."""
+import os
 import signal
 import subprocess
 import time
@@ -66,6 +67,26 @@ for ending in [signal.SIGINT, signal.SIGTERM, signal.SIGHUP, signal.SIGKILL]:
         if ending == signal.SIGKILL:
             wait_until(lambda: not survivors(), "the workload has been killed")
         assert not survivors(), ending
+
+# A keeper is killed, so the tool has to end that command's processes itself.
+with fresh_folder():
+    partner = "echo $PPID >> keepers; trap '' TERM HUP; " + PARTNER
+    tool = subprocess.Popen(
+        command_line(OPTIONS + " --rounds 9 --trial 500ms", chosen=CHOSEN, partner=partner),
+        stderr=subprocess.PIPE,
+        text=True,
+    )
+    try:
+        wait_until(are_partners_paused, "all of the partner's processes are paused")
+        os.kill(pids_in("keepers")[-1], signal.SIGKILL)
+        next(line for line in tool.stderr if "discarded" in line)
+        tool.terminate()
+        assert tool.wait(30) == -signal.SIGTERM
+        assert not survivors(), survivors()
+    finally:
+        tool.kill()
+        for pid in survivors():
+            os.kill(pid, signal.SIGKILL)
 
 # Ctrl-C still shows what the completed trials found.
 with fresh_folder():
