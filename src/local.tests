@@ -396,6 +396,21 @@ test "once strays are known to come and go, a pause stops every process, listed 
   }
 }
 
+test "without its keeper, a stop still kills every listed process and no stranger" (steps: Steps) {
+  var (machine, workload) = start_among(descendants())
+  for at, step in steps + [:survey] { machine.play(step, edit workload, now: at + 2) }
+
+  // The shell dies with the keeper, and its group can't be signaled any more.
+  for pid in [keeper, shell] { _ = machine.tasks.swap_remove(pid) }
+  machine.publish()
+  expect workload.survey(0) is none
+  workload.stop()
+  Exec.signals = []
+
+  machine.deliver()
+  expect machine.tasks.all((_, task) => task.signals.has(:kill) == (task.group != 1))
+}
+
 // A process works for a few milliseconds, and then may end. If it isn't there, the shell starts it.
 data Turn { pid: Int, ms: Int, ends: Bool }
 
