@@ -18,7 +18,9 @@ type Tree {
   child: exec.Child,
   // The command's shell, which leads a process group. It's none if the command ended at once.
   shell: Process?,
-  // Live processes that a survey has found outside that group, which need their own signals.
+  // The live processes that surveys have found.
+  known: List<ProcessId> = [],
+  // Those outside the shell's group, which need their own signals.
   strays: List<ProcessId> = [],
   has_brief_strays: Bool = false,  // One of them has ended.
   is_paused: Bool = false,
@@ -58,7 +60,22 @@ pub fn LocalWorkload.stop(take self) {
     for tree in @trees { _ = exec.wait_for_end(tree.child) }
   })
 
-  for tree in @trees { _ = exec.stop(tree.child, :kill, 0s) }
+  for tree in @trees {
+    _ = exec.stop(tree.child, :kill, 0s)
+    tree.kill_leftovers()
+  }
+}
+
+// There are none unless the keeper was killed.
+fn Tree.kill_leftovers(self) {
+  claim never uses ProcessControl except [ProcessControl.signal_exact]
+  claim before ProcessControl.signal_exact(pid, start_time, _) {
+    @known.has(ProcessId { pid, start_time })
+  }
+
+  for id in @known {
+    _ = ProcessControl.signal_exact(id.pid, id.start_time, :kill)
+  }
 }
 
 // Returns the keeper and then its descendants, or none once the command has ended.
@@ -134,17 +151,20 @@ fn Tree.survey(edit self) -> List<Process>? {
   }
 
   claim every stray in @strays { (old @strays).has(stray) or was_in_family(stray) }
+  claim every id in @known { (old @known).has(id) or was_in_family(id) }
 
   shell = try @shell
   family = try @family()
   live = family.filter(process => process.id.pid != shell.parent and not process.has_ended)
 
   // A survey can miss a live process, and one that was forgotten during a pause would stay frozen.
-  known = @strays.size
-  @strays.retain(stray => live.any(process => process.id == stray) or procfs.is_alive(stray))
-  if @strays.size < known { @has_brief_strays = true }
+  @known.retain(id => live.any(process => process.id == id) or procfs.is_alive(id))
+  stray_count = @strays.size
+  @strays.retain(stray => @known.has(stray))
+  if @strays.size < stray_count { @has_brief_strays = true }
 
   for process in live {
+    @known.push_unique(process.id)
     if process.group == shell.id.pid or @strays.has(process.id) { continue }
 
     // It may have missed the group's latest signal, whichever that was.

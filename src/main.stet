@@ -11,8 +11,12 @@ import ./options { Options }
 import ./procfs
 import ./report
 
-// Only two functions signal a process by its pid, and the claims of each say whom it may signal.
-claim never uses unix.ProcessControl except [local.Tree.signal, local.Tree.survey]
+// Only three functions signal a process by its pid, and the claims of each say whom it may signal.
+claim never uses unix.ProcessControl except [
+  local.Tree.signal,
+  local.Tree.survey,
+  local.Tree.kill_leftovers,
+]
 
 fn run(given: Options) -> u8 {
   // The trials that were run are analyzed, each under the name that the user gave its process.
