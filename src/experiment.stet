@@ -5,6 +5,7 @@ import tasks
 import ./local { LocalWorkload }
 import ./options { Options }
 import ./pacer { Pacer, Speedup }
+import ./pauses
 import ./roster { Roster }
 import ./trial { Discard, Outcome, Record, Treatment }
 import ./workload { Member }
@@ -36,6 +37,11 @@ pub fn run(options: Options) -> List<Record> {
     every record in result {
       any run_trial(_, _, treatment) returned outcome { record == Record { treatment, outcome } }
     }
+  }
+
+  // No completed trial is left out, even after an interruption.
+  claim if succeeds {
+    every run_trial(_, _, treatment) returned outcome { result.has(Record { treatment, outcome }) }
   }
 
   members = options.members()
@@ -98,6 +104,13 @@ fn run_trial(options: Options, members: [Member], treatment: Treatment) -> Outco
   }
 
   claim before Roster.begin(_, listed) { listed == members }
+
+  // The delay that's subtracted is the one that was worked out, and for the same stretch of time.
+  claim if succeeds and result is :kept(measured) {
+    last pauses.delay_within(_, window) returned delay
+      and measured.delay == delay
+      and measured.elapsed == window.to - window.from
+  }
 
   // However the trial ends, the workload is stopped.
   claim after LocalWorkload.start returned _ { LocalWorkload.stop called }
