@@ -6,6 +6,10 @@
 - **How is a restart told from a helper that ends normally?** /proc can't tell them apart, so any
   process that ends during a trial discards it, unless the user says that its command starts helpers.
   That gives up much of rule 3 for that command, as the rule says. Should the chart say so too?
+- **Should a death before the first job count?** It doesn't, since setup steps end then too. So if one
+  of a command's workers always crashes as it starts, the rest are measured without a warning.
+- **Should an error late in a run still give a chart?** If the job file can't be read or a signal is
+  refused, the tool stops with just the error. It could chart the completed trials, as after Ctrl-C.
 - **Who starts the workload?** The tool does, afresh for each trial, so that one trial's backlog
   can't inflate the next. It doesn't attach to processes that are already running.
 
@@ -41,8 +45,8 @@
   parent waits for it.
 - A process outside its command's process group isn't paused until it has been listed. Once such a
   process has ended, that command's processes are listed at the start of every pause too.
-- A trial is also discarded if the count goes back, the log is cut or replaced, any job takes longer than
-  `--patience` to come (pauses included), or the tool itself is held up for over half a second.
+- A trial is also discarded if the count goes back, the log is cut or replaced, any job takes longer
+  than `--patience` to come (pauses included), or the tool itself is held up for over half a second.
 - If the first three trials are all discarded, the tool gives up.
 - A clear drop in the rate is shown as a negative gain.
 - The placebo gets a caution if its change is clear and at least 5%. It doesn't alter any prediction.
