@@ -26,6 +26,12 @@ test "no process is recommended on an unclear gain" {
   expect not text(analyzed).contains("█")
 }
 
+test "a chart with no prediction doesn't say that nothing would help" {
+  records = all_kept(:control, [90, 100, 110]) + all_kept(:speed_up(0, 50), [200])
+  analyzed = analysis.analyze(records, [(0, "api")], [50]) else panic("three controls")
+  expect remarks(analyzed)[0] == "Too few trials were kept to predict anything."
+}
+
 test "a process whose bursts were mostly missed gets a caution" {
   measured = trial.Measurement {
     jobs: 100,
