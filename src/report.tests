@@ -32,6 +32,25 @@ test "a chart with no prediction doesn't say that nothing would help" {
   expect remarks(analyzed)[0] == "Too few trials were kept to predict anything."
 }
 
+type TrialCount = Size where it <= 3
+
+test "the conclusion says no more than the rows do" (drawn: [(TrialCount, Bool); 4]) {
+  var records = all_kept(:control, [90, 100, 110]) + all_kept(:placebo, [100, 100])
+  for at, (count, is_faster) in drawn {
+    jobs: Size = if is_faster { 200 } else { 100 }
+    records.append(all_kept(:speed_up(at / 2, 25 + at % 2 * 25), List.filled(count, jobs)))
+  }
+
+  analyzed =
+    analysis.analyze(records, [(0, "api"), (1, "db")], [25, 50]) else panic("three controls")
+  shown = text(analyzed)
+  has_gain = shown.contains("+100.0%")
+  is_empty = shown.count("too few runs") == 4
+  expect shown.contains("Largest gain") == has_gain
+  expect shown.contains("No process showed a clear gain.") == (not has_gain and not is_empty)
+  expect shown.contains("Too few trials were kept to predict anything.") == is_empty
+}
+
 test "a process whose bursts were mostly missed gets a caution" {
   measured = trial.Measurement {
     jobs: 100,
