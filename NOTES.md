@@ -48,6 +48,8 @@
 - A trial is also discarded if the count goes back, the log is cut or replaced, any job takes longer
   than `--patience` to come (pauses included), or the tool itself is held up for over half a second.
 - If the first three trials are all discarded, the tool gives up.
+- If no prediction has enough trials, the chart says "Too few trials were kept to predict anything."
+  That's still a chart, so the exit code is 0.
 - A clear drop in the rate is shown as a negative gain.
 - The placebo gets a caution if its change is clear and at least 5%. It doesn't alter any prediction.
 - After a trial, the commands get SIGTERM, and SIGKILL two seconds later. Their standard output is

@@ -97,8 +97,10 @@ pub fn remarks(analysis: Analysis) -> List<Text> {
   if largest_gain(analysis) is some(best) {
     gain = "{best.percent.to_fixed(1)}% more jobs"
     lines.push("Largest gain: {gain} if {best.process} needed {best.speedup}% less running time.")
-  } else {
+  } else if analysis.curves.any(has_estimate) {
     lines.push("No process showed a clear gain.")
+  } else {
+    lines.push("Too few trials were kept to predict anything.")
   }
 
   range = "{per_second(analysis.baseline.slowest())} to {per_second(analysis.baseline.fastest())}"
@@ -123,6 +125,10 @@ pub fn remarks(analysis: Analysis) -> List<Text> {
   }
 
   lines
+}
+
+fn has_estimate(curve: Curve) -> Bool {
+  curve.predictions.any(prediction => prediction.finding.estimate is not none)
 }
 
 fn has_loss(curve: Curve) -> Bool {
