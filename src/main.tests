@@ -36,3 +36,15 @@ test "the picture may not replace the job file, however that's spelled" with sce
     }
   })
 }
+
+test "a picture that has nowhere to go is refused before anything is run" with scenarios {
+  scenarios.run(main, autostart: false, () => {
+    write_file("out/keep", "x\n")
+    write_file("notes", "x\n")
+    for path in ["nope/x.svg", "out", "notes/x.svg"] {
+      result = run_command("-r a=x -r b=y --job-log jobs --svg {path}")
+      expect (result.exit_code, result.stdout) == (2, "")
+      expect result.stderr.contains("--svg")
+    }
+  })
+}
