@@ -1,5 +1,5 @@
 // These tests run the real main on a simulated machine. The scripts in test/ use real processes.
-import server/scenarios { run_command, write_file }
+import server/scenarios { main_host, run_command, write_file }
 
 test "a mistake on the command line is explained, and nothing is run" with scenarios {
   two = "-r a=x -r b=y"
@@ -46,5 +46,27 @@ test "a picture that has nowhere to go is refused before anything is run" with s
       expect (result.exit_code, result.stdout) == (2, "")
       expect result.stderr.contains("--svg")
     }
+  })
+}
+
+type Name = out | notes | nope
+type Names = List<Name> where 1 <= it.size <= 3
+
+test "a picture is refused just when it couldn't be saved, and the check changes no file" (
+  names: Names,
+  ends_in_slash: Bool,
+) with scenarios {
+  path = names.map(name => name.name).join("/") + if ends_in_slash { "/" } else { "" }
+  can_be_saved = ["notes", "nope", "out/out", "out/notes", "out/nope"].has(path)
+
+  scenarios.run(main, autostart: false, () => {
+    for file in ["notes", "out/notes"] { write_file(file, "x\n") }
+    before = main_host().edit_disk(disk => (disk.files, disk.folders))
+
+    // This machine has no /proc, so a run that's accepted ends there.
+    result = run_command("-r a=x -r b=y --job-log jobs --svg {path}")
+    expect result.exit_code == if can_be_saved { 1 } else { 2 }
+    expect result.stderr.contains(if can_be_saved { "/proc" } else { "--svg" })
+    expect main_host().edit_disk(disk => (disk.files, disk.folders)) == before
   })
 }
