@@ -55,6 +55,7 @@
 - After a trial, the commands get SIGTERM, and SIGKILL two seconds later. Their standard output is
   dropped, and their errors go to the tool's.
 - Ctrl-C, SIGTERM and SIGHUP stop the workload and chart the completed trials.
-- `--svg` may not name an existing job file.
+- `--svg` may not name a folder or an existing job file, and its folder has to exist. That's checked
+  before anything starts, without creating or changing a file.
 - The exit code is 0 if there's a chart, 1 if there's none or it couldn't be printed or saved, and 2
   for a wrong command line. If one of printing and saving fails, the other is still done.

@@ -1,6 +1,7 @@
 // The command line.
 import cli
 import io
+import unix { FileInfo }
 import ./jobs { JobFile }
 import ./pacer { Speedup }
 import ./trial { Timing }
@@ -36,10 +37,7 @@ pub Options is cli.Cli {
 pub fn read() -> Options {
   options = cli.read<Options>("whatif")
   if options.mistake() is some(message) { fail cli.invalid("whatif", message) }
-  if options.would_overwrite_job_file() {
-    fail cli.invalid("whatif", "--svg names the file that counts the jobs")
-  }
-
+  if options.picture_mistake() is some(message) { fail cli.invalid("whatif", message) }
   options
 }
 
@@ -65,9 +63,21 @@ fn Options.mistake(self) -> LogLine? {
 pub fn Options.picture(self) -> Path? { @svg?.path() }
 
 // A path that can't be examined is reported when it's used.
-fn Options.would_overwrite_job_file(self) -> Bool {
-  (some(picture), some(jobs)) = (@picture(), @job_log else @job_counter) else return false
-  io.is_same_file(picture, jobs.path()) catch _ { false }
+fn Options.picture_mistake(self) -> LogLine? {
+  (some(picture), some(jobs)) = (@picture(), @job_log else @job_counter) else return none
+  stat = io.stat(picture) catch _ { none }
+  if stat?.kind == :folder or "{picture}".ends_with("/") { return "--svg names a folder" }
+
+  // Unlike a look at the folder itself, this needs no access beyond the picture.
+  if FileInfo.open_parent(picture, :read) is :failed(:missing | :not_folder) {
+    return "--svg needs a folder that exists"
+  }
+
+  if io.is_same_file(picture, jobs.path()) catch _ { false } {
+    return "--svg names the file that counts the jobs"
+  }
+
+  none
 }
 
 pub fn Options.members(self) -> List<Member> {
