@@ -25,6 +25,9 @@ fn run(given: Options) -> u8 {
       and every candidate in candidates { given.run.get(candidate.0)?.0 == candidate.1 }
   }
 
+  // Nothing that happens after a trial keeps it from being analyzed.
+  claim after experiment.run_trial returned _ { analysis.analyze called }
+
   // Once there are results, each chart is attempted, whatever becomes of the other.
   claim after analysis.analyze returned some(_) {
     io.write_stdout called and (given.svg is none or io.save called)
