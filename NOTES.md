@@ -8,8 +8,6 @@
   That gives up much of rule 3 for that command, as the rule says. Should the chart say so too?
 - **Should a death before the first job count?** It doesn't, since setup steps end then too. So if one
   of a command's workers always crashes as it starts, the rest are measured without a warning.
-- **Should an error late in a run still give a chart?** If the job file can't be read or a signal is
-  refused, the tool stops with just the error. It could chart the completed trials, as after Ctrl-C.
 - **Who starts the workload?** The tool does, afresh for each trial, so that one trial's backlog
   can't inflate the next. It doesn't attach to processes that are already running.
 
@@ -24,6 +22,8 @@
 4. A gain within the variation of the control runs is reported as no clear effect.
 5. However the tool ends, none of my processes is left frozen or running, and it signals no process
    that it didn't start.
+6. An error never costs me the trials that were completed, and the trial that it broke has no part in
+   any prediction.
 
 ## Other rules
 - A speedup of 30% means 30% less running time. It can be from 1 to 99.
@@ -54,8 +54,10 @@
 - The placebo gets a caution if its change is clear and at least 5%. It doesn't alter any prediction.
 - After a trial, the commands get SIGTERM, and SIGKILL two seconds later. Their standard output is
   dropped, and their errors go to the tool's.
-- Ctrl-C, SIGTERM and SIGHUP stop the workload and chart the completed trials.
+- Ctrl-C, SIGTERM and SIGHUP stop the workload and chart the completed trials. So does an error in a
+  trial, which is reported, and adds a caution to both charts.
 - `--svg` may not name a folder or an existing job file, and its folder has to exist. That's checked
   before anything starts, without creating or changing a file.
-- The exit code is 0 if there's a chart, 1 if there's none or it couldn't be printed or saved, and 2
-  for a wrong command line. If one of printing and saving fails, the other is still done.
+- The exit code is 0 if there's a chart, and 2 for a wrong command line. It's 1 if there's no chart, if
+  it couldn't be printed or saved, or if an error stopped the run. If one of printing and saving fails,
+  the other is still done.

@@ -18,7 +18,13 @@ pub data Curve { process: Text, predictions: List<Prediction>, has_short_bursts:
 
 pub type Baseline { pub readonly rates: List<Rate> } where rates.size >= fewest_controls
 
-pub data Analysis { baseline: Baseline, placebo: Finding, curves: List<Curve>, discarded: Size }
+pub data Analysis {
+  baseline: Baseline,
+  placebo: Finding,
+  curves: List<Curve>,
+  discarded: Size,
+  ended_in_error: Bool,
+}
 
 // The rates of the trials of `treatment` that weren't discarded, each once and in order.
 spec fn rates_in(records: [Record], treatment: Treatment) -> [Rate] {
@@ -157,7 +163,12 @@ fn has_short_bursts(records: [Record], member: Size) -> Bool {
 
 // `candidates` has the position and the name of each process that was tried. Returns none if too
 // few control runs were kept.
-pub fn analyze(records: [Record], candidates: [(Size, Text)], speedups: [Speedup]) -> Analysis? {
+pub fn analyze(
+  records: [Record],
+  candidates: [(Size, Text)],
+  speedups: [Speedup],
+  ended_in_error: Bool = false,
+) -> Analysis? {
   claim (result is none) == (rates_in(records, :control).size < 3)
   claim if result is some(analysis) {
     analysis.baseline.rates == rates_in(records, :control)
@@ -197,5 +208,6 @@ pub fn analyze(records: [Record], candidates: [(Size, Text)], speedups: [Speedup
     placebo: baseline.finding(records, :placebo),
     curves,
     discarded: records.count(record => record.outcome is :discarded(_)),
+    ended_in_error,
   }
 }

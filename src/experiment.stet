@@ -29,19 +29,19 @@ fn plan_round(candidates: [Size], speedups: [Speedup], edit rng: random.Rng) -> 
   round
 }
 
-// Returns the trials that were completed, which are fewer than planned after an interruption or if
-// the workload is broken.
-pub fn run(options: Options) -> List<Record> {
-  // Each outcome is filed under the treatment that it came from.
-  claim if succeeds {
-    every record in result {
-      any run_trial(_, _, treatment) returned outcome { record == Record { treatment, outcome } }
-    }
+// The trials that were completed, which are fewer than planned after an interruption or an error,
+// or if the workload is broken.
+pub data Results { records: List<Record>, ended_in_error: Bool = false }
+
+pub fn run(options: Options) -> Results {
+  // Each outcome is filed under the treatment that it came from, and a trial that fails has none.
+  claim every record in result.records {
+    any run_trial(_, _, treatment) returned outcome { record == Record { treatment, outcome } }
   }
 
-  // No completed trial is left out, even after an interruption.
-  claim if succeeds {
-    every run_trial(_, _, treatment) returned outcome { result.has(Record { treatment, outcome }) }
+  // No completed trial is left out, even after an interruption or an error.
+  claim every run_trial(_, _, treatment) returned outcome {
+    result.records.has(Record { treatment, outcome })
   }
 
   members = options.members()
@@ -52,18 +52,20 @@ pub fn run(options: Options) -> List<Record> {
     for treatment in round {
       outcome = run_trial(options, members, treatment) catch e {
         // After Ctrl-C, whichever call comes next fails.
-        if tasks.is_canceled() { return records } else { fail e }
+        if tasks.is_canceled() { return Results { records } }
+        Log.line("error: {e}")
+        return Results { records, ended_in_error: true }
       }
 
       records.push(Record { treatment, outcome })
 
       position = "{records.size}/{i128(options.rounds) * round.size}"
       io.print_error("[{position}] {title(treatment, members)}: {describe(outcome)}")
-      if is_broken(records) { return records }
+      if is_broken(records) { return Results { records } }
     }
   }
 
-  records
+  Results { records }
 }
 
 fn is_broken(records: [Record]) -> Bool {

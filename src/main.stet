@@ -5,7 +5,7 @@ import sockets { Signals }
 import unix
 import ./analysis
 import ./chart
-import ./experiment
+import ./experiment { Results }
 import ./local
 import ./options { Options }
 import ./procfs
@@ -20,8 +20,8 @@ claim never uses unix.ProcessControl except [
 
 fn run(given: Options) -> u8 {
   // The trials that were run are analyzed, each under the name that the user gave its process.
-  claim before analysis.analyze(records, candidates, _) {
-    experiment.run returned records
+  claim before analysis.analyze(records, candidates, _, ended_in_error) {
+    experiment.run returned Results { records, ended_in_error }
       and every candidate in candidates { given.run.get(candidate.0)?.0 == candidate.1 }
   }
 
@@ -37,17 +37,18 @@ fn run(given: Options) -> u8 {
     return io.report(1, "whatif: this kernel's /proc doesn't list a process's children")
   }
 
-  records = experiment.run(given)
+  Results { records, ended_in_error } = experiment.run(given)
   members = given.members()
   candidates = given.candidates().map(member => (member, members[member].name))
-  analyzed = analysis.analyze(records, candidates, given.speedups()) else return io.report(
-    1,
-    "whatif: nothing can be predicted from fewer than {analysis.fewest_controls} kept control runs",
-  )
+  analyzed = analysis.analyze(records, candidates, given.speedups(), ended_in_error)
+    else return io.report(
+      1,
+      "whatif: nothing can be predicted from fewer than {analysis.fewest_controls} kept control runs",
+    )
 
   // After Ctrl-C, this still shows what the completed trials found.
   as_cleanup(() => {
-    var exit_code: u8 = 0
+    var exit_code: u8 = if ended_in_error { 1 } else { 0 }
     io.write_stdout(report.text(analyzed)) catch e { exit_code = io.report(1, "whatif: {e}") }
     if given.picture() is some(path) { io.save(path, chart.svg(analyzed)) }
     exit_code

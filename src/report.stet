@@ -120,6 +120,8 @@ pub fn remarks(analysis: Analysis) -> List<Text> {
     }
   }
 
+  if analysis.ended_in_error { lines.push("Caution: an error stopped the run early.") }
+
   if analysis.discarded > 0 {
     lines.push("Discarded: {analysis.discarded.with_noun("trial", "trials")}.")
   }

@@ -70,6 +70,13 @@ test "a process whose bursts were mostly missed gets a caution" {
   expect not text(analyzed).contains("Caution: db")
 }
 
+test "a run gets a caution just when an error stopped it" {
+  ended_in_error = each(false, true)
+  analyzed = analysis.analyze(all_kept(:control, [90, 100, 110]), [], [], ended_in_error)
+    else panic("three controls")
+  expect remarks(analyzed).has("Caution: an error stopped the run early.") == ended_in_error
+}
+
 fn caution_for(controls: [Size], placebos: [Size]) -> Text {
   records = all_kept(:control, controls) + all_kept(:placebo, placebos)
   analyzed = analysis.analyze(records, [], []) else panic("three controls")

@@ -28,7 +28,7 @@ def run_until(trial, mishap):
     return result
 
 
-for mishap, error in [("echo oops > count", "number"), ("mkfifo pipe; mv pipe count", "file")]:
+for mishap, error in [("echo oops > count", "number"), ("mkfifo pipe; mv pipe count", "pipe")]:
     with fresh_folder():
         result = run_until(11, mishap)
         assert error in result.stderr.splitlines()[10]
