@@ -40,6 +40,7 @@ for mishap, error in [("echo oops > count", "number"), ("mkfifo pipe; mv pipe co
         picture = " ".join(ElementTree.parse("gains.svg").getroot().itertext())
         for chart in [result.stdout, picture]:
             assert CAUTION in chart
+            assert "processes of a ended" in chart and "processes of b" not in chart
 
 # Two trials can't include three control runs.
 with fresh_folder():
