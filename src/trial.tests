@@ -1,3 +1,5 @@
+import ./analysis
+import ./report
 import ./simulated { Life, SignalLag, Simulated }
 
 const timing = Timing { patience: 1s, warm_up: 500ms, length: 3s }
@@ -180,12 +182,22 @@ test "a process that outlasts the warm-up is no helper" {
 // at 160 ms and counts its last job at 450 ms.
 const brief = Timing { patience: 1s, warm_up: 100ms, length: 220ms }
 
-fn is_kept(lives: [Life], has_helpers: [Bool; 2]) -> Bool {
+fn measure_among(lives: [Life], has_helpers: [Bool; 2]) -> Measurement? {
   var workload = Simulated { ..Simulated.new([20, 30], 1), lives: copy lives }
   for at in 0..2 { workload.stages[at].has_helpers = has_helpers[at] }
   members = workload.members()
-  _ = measure(edit workload, members, :control, brief) catch Discard.death(_) { return false }
-  true
+  measure(edit workload, members, :control, brief) catch Discard.death(_) { return none }
+}
+
+fn is_kept(lives: [Life], has_helpers: [Bool; 2]) -> Bool {
+  measure_among(lives, has_helpers) is not none
+}
+
+// Returns what a chart says if all of its control runs went like this one.
+fn remarks_on(measured: Measurement) -> Text {
+  records = List.filled(3, Record { treatment: :control, outcome: :kept(measured) })
+  analyzed = analysis.analyze(records, [], []) else panic("three controls")
+  report.remarks(analyzed).join("\n")
 }
 
 // The rule as NOTES.md gives it.
@@ -201,19 +213,33 @@ test "a process's end discards a trial just when the rule says, at every moment"
   }
 }
 
-test "among any processes, one death is enough and nothing else is" (
-  drawn: List<(Bool, u8, u8)>,
-  has_helpers: [Bool; 2],
-) {
-  // The roster is checked every 20 ms, so it's sure to see a process that lives for longer.
-  lives = drawn.map(((is_last, from, length)) => Life {
+// The roster is checked every 20 ms, so it's sure to see a process that lives for longer.
+fn lives_from(drawn: [(Bool, u8, u8)]) -> List<Life> {
+  drawn.map(((is_last, from, length)) => Life {
     stage: Int(is_last),
     from_ms: 2 * Int(from),
     to_ms: 2 * Int(from) + 21 + 2 * Int(length),
   })
+}
 
+test "among any processes, one death is enough and nothing else is" (
+  drawn: List<(Bool, u8, u8)>,
+  has_helpers: [Bool; 2],
+) {
+  lives = lives_from(drawn)
   expect is_kept(lives, has_helpers)
     == not lives.any(life => is_death(life, has_helpers[life.stage]))
+}
+
+test "the chart names a member just when its trial was kept thanks to --helpers" (
+  drawn: List<(Bool, u8, u8)>,
+) {
+  lives = lives_from(drawn).filter(life => not is_death(life, has_helpers: true))
+  measured = measure_among(lives, [true, true]) else panic("only helpers have ended")
+  for at in 0..2 {
+    expect remarks_on(measured).contains("Caution: processes of stage{at} ended during kept trials")
+      == not is_kept(lives, [at != 0, at != 1])
+  }
 }
 
 test "a worker that keeps being restarted is noticed, unless its member has helpers" {
