@@ -3,9 +3,6 @@
 ## Open questions about the spec
 - **What is "the variation of the control runs"?** It's taken as their whole range, from the slowest
   to the fastest. A gain is clear only if it's larger than that.
-- **How is a restart told from a helper that ends normally?** /proc can't tell them apart, so any
-  process that ends during a trial discards it, unless the user says that its command starts helpers.
-  That gives up much of rule 3 for that command, as the rule says. Should the chart say so too?
 - **Should a death before the first job count?** It doesn't, since setup steps end then too. So if one
   of a command's workers always crashes as it starts, the rest are measured without a warning.
 - **Who starts the workload?** The tool does, afresh for each trial, so that one trial's backlog
@@ -24,6 +21,8 @@
    that it didn't start.
 6. An error never costs me the trials that were completed, and the trial that it broke has no part in
    any prediction.
+7. If `--helpers` let the end of a process pass in a kept trial, and the tool noticed that end, the
+   chart says so.
 
 ## Other rules
 - A speedup of 30% means 30% less running time. It can be from 1 to 99.
@@ -41,6 +40,8 @@
 - A process that loads a program by exec has restarted. A wrapper such as `env` is let off: it's a
   program that was listed at most once, and whose successor has another name. With `--helpers`, an exec
   counts only after the warm-up.
+- The caution about `--helpers` covers an exec that it let pass too. It comes once for each command, in
+  `--run` order. Discarded trials, and ends before the first job, don't count.
 - Processes are listed every 20 ms. One that starts and ends in between is noticed only if its
   parent waits for it.
 - A process outside its command's process group isn't paused until it has been listed. Once such a

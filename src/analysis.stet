@@ -1,6 +1,6 @@
 // Compares the trials with the control runs.
 import ./pacer { Speedup }
-import ./trial { Rate, Record, Treatment }
+import ./trial { Measurement, Rate, Record, Treatment }
 
 // With fewer kept runs than these, chance would often pass for an effect.
 pub const fewest_controls = 3
@@ -22,6 +22,7 @@ pub data Analysis {
   baseline: Baseline,
   placebo: Finding,
   curves: List<Curve>,
+  excused: List<Text>,  // The members in which --helpers let an end pass in a kept trial.
   discarded: Size,
   ended_in_error: Bool,
 }
@@ -161,12 +162,17 @@ fn has_short_bursts(records: [Record], member: Size) -> Bool {
   2 * missed.count(is_missed => is_missed) > missed.size
 }
 
-// `candidates` has the position and the name of each process that was tried. Returns none if too
-// few control runs were kept.
+fn any_kept(records: [Record], is_wanted: fn(Measurement) -> Bool) -> Bool {
+  records.any(record => record.outcome is :kept(measured) and is_wanted(measured))
+}
+
+// `candidates` has the position and the name of each process that was tried, and `members` the
+// names of them all. Returns none if too few control runs were kept.
 pub fn analyze(
   records: [Record],
   candidates: [(Size, Text)],
   speedups: [Speedup],
+  members: [Text] = [],
   ended_in_error: Bool = false,
 ) -> Analysis? {
   claim (result is none) == (rates_in(records, :control).size < 3)
@@ -207,6 +213,7 @@ pub fn analyze(
     baseline,
     placebo: baseline.finding(records, :placebo),
     curves,
+    excused: members.filter(member => any_kept(records, measured => measured.excused.has(member))),
     discarded: records.count(record => record.outcome is :discarded(_)),
     ended_in_error,
   }

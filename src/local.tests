@@ -508,6 +508,34 @@ test "a check fails just when one of the member's processes has ended, however b
   }
 }
 
+test "with helpers, a member is excused just when one of its processes has ended" (steps: Steps) {
+  var (machine, workload) = start_among(descendants())
+
+  // This one ended before the first job.
+  machine.change(:exit(child), now: 1)
+  var listed = begin_roster(edit workload, has_helpers: true)
+  for at, step in steps + [:survey] {
+    machine.change(step, now: at + 2)
+    if step is not :survey { continue }
+    listed.check(edit workload)
+    expect listed.excused.has("api") == (machine.deaths > 1)
+  }
+}
+
+test "with helpers, a restart in the warm-up and an end that nobody waits for are excused" {
+  var (machine, workload) = start_among(descendants())
+  var listed = begin_roster(edit workload, has_helpers: true)
+  if each(false, true) {
+    machine.tasks[child].stack += 4096
+  } else {
+    _ = machine.tasks.swap_remove(child)
+  }
+
+  machine.publish()
+  listed.check(edit workload)
+  expect listed.excused.has("api")
+}
+
 // What a process does between two checks.
 type Turnover = nothing | rename | load_same_program | load_other_program
 

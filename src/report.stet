@@ -120,6 +120,12 @@ pub fn remarks(analysis: Analysis) -> List<Text> {
     }
   }
 
+  for member in analysis.excused {
+    lines.push(
+      "Caution: processes of {member} ended during kept trials, and --helpers may have hidden a restart."
+    )
+  }
+
   if analysis.ended_in_error { lines.push("Caution: an error stopped the run early.") }
 
   if analysis.discarded > 0 {

@@ -70,9 +70,23 @@ test "a process whose bursts were mostly missed gets a caution" {
   expect not text(analyzed).contains("Caution: db")
 }
 
+test "each member that --helpers let off is named once, in the order of the commands" {
+  by_trial: List<List<Text>> = [["db"], ["db", "api"], []]
+  records = by_trial.map(excused => trial.Record {
+    treatment: :control,
+    outcome: :kept(trial.Measurement { jobs: 1, elapsed: 1, delay: 0, excused: Set.of(excused) }),
+  })
+
+  analyzed = analysis.analyze(records, [], [], ["api", "cache", "db"]) else panic("three controls")
+  expect remarks(analyzed).filter(line => line.contains("--helpers")) == [
+    "Caution: processes of api ended during kept trials, and --helpers may have hidden a restart.",
+    "Caution: processes of db ended during kept trials, and --helpers may have hidden a restart.",
+  ]
+}
+
 test "a run gets a caution just when an error stopped it" {
   ended_in_error = each(false, true)
-  analyzed = analysis.analyze(all_kept(:control, [90, 100, 110]), [], [], ended_in_error)
+  analyzed = analysis.analyze(all_kept(:control, [90, 100, 110]), [], [], [], ended_in_error)
     else panic("three controls")
   expect remarks(analyzed).has("Caution: an error stopped the run early.") == ended_in_error
 }

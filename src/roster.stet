@@ -17,6 +17,10 @@ pub type Roster {
   required: Map<ProcessId, Resident> = Map(),
   // The first processes of members that have helpers. Those that outlast the warm-up are required.
   on_probation: Map<ProcessId, Resident> = Map(),
+  // The listed processes that may end, until they're found to have.
+  helpers: Map<ProcessId, Resident> = Map(),
+  // The members in which an end or a restart was let pass.
+  pub readonly excused: Set<Text> = Set(),
   traces: Traces = Traces.new(),
 }
 
@@ -49,6 +53,7 @@ pub fn Roster.begin<W: Workload>(edit workload: W, members: [Member]) -> Roster 
     for _, resident in found { _ = roster.traces.update(resident.process) }
     if member.has_helpers {
       add_all(edit roster.on_probation, found)
+      add_all(edit roster.helpers, found)
     } else {
       add_all(edit roster.required, found)
     }
@@ -84,17 +89,19 @@ pub fn Roster.check<W: Workload>(edit self, edit workload: W) {
   var death: Death? = none
   for at, member in @members {
     found = residents(edit workload, at, member)
-    if not member.has_helpers { add_all(edit @required, found) }
+    if member.has_helpers { add_all(edit @helpers, found) } else { add_all(edit @required, found) }
     for id, resident in found {
       name = resident.process.name
       match @traces.update(resident.process) {
         some(:restarted) if @required.has(id) => death = :process_restarted(member.name, name)
         some(:child_ended) if not member.has_helpers => death = :child_ended(member.name, name)
-        else => {}
+        some(_) => @excused.add(member.name)
+        none => {}
       }
     }
   }
 
+  @check_helpers(workload)
   for id, resident in @required {
     if not is_alive(workload, id) {
       death = :process_ended(resident.member, resident.process.name)
@@ -106,6 +113,13 @@ pub fn Roster.check<W: Workload>(edit self, edit workload: W) {
   // A command that has ended since its survey takes its processes with it, and is the real cause.
   check_commands(edit workload, @members)
   fail cause
+}
+
+fn Roster.check_helpers<W: Workload>(edit self, workload: W) {
+  for id, resident in replace(edit @helpers, Map()) {
+    if @required.has(id) { continue }
+    if is_alive(workload, id) { @helpers[id] = resident } else { @excused.add(resident.member) }
+  }
 }
 
 fn add_all(edit list: Map<ProcessId, Resident>, found: Map<ProcessId, Resident>) {

@@ -24,8 +24,14 @@ pub data Timing {
   length: Duration,
 }
 
-pub data Measurement { jobs: Size, elapsed: Micros, delay: Micros, missed_bursts: Bool = false }
-  where jobs > 0 and delay < elapsed
+pub data Measurement {
+  jobs: Size,
+  elapsed: Micros,
+  delay: Micros,
+  missed_bursts: Bool = false,
+  // The members in which an end or a restart was let pass, because they have helpers.
+  excused: Set<Text> = Set(),
+} where jobs > 0 and delay < elapsed
 
 // Jobs per million seconds, so that rates can be compared exactly.
 pub type Rate = i128 where 1 <= it <= 1 << 96
@@ -150,6 +156,7 @@ fn run_trial<W: Workload>(
     elapsed,
     delay,
     missed_bursts: trial.pacer.has_missed_bursts(),
+    excused: trial.roster.excused,
   }
 }
 
