@@ -196,6 +196,15 @@ pub fn analyze(
     }
   }
 
+  // A member is named just when a kept trial excused it.
+  claim if result is some(analysis) {
+    every member in members {
+      analysis.excused.has(member) == any record in records {
+        record.outcome is :kept(measured) and measured.excused.has(member)
+      }
+    }
+  }
+
   controls = kept_rates(records, :control)
   if controls.size < fewest_controls { return none }
 

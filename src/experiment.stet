@@ -105,6 +105,10 @@ fn run_trial(options: Options, members: [Member], treatment: Treatment) -> Outco
       and after LocalWorkload.progress returned _ { Roster.check returned _ }
   }
 
+  claim if succeeds and result is :kept(measured) {
+    last Roster.check(checked, _) returned _ and measured.excused == checked.excused
+  }
+
   claim before Roster.begin(_, listed) { listed == members }
 
   // The delay that's subtracted is the one that was worked out, and for the same stretch of time.

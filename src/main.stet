@@ -20,9 +20,10 @@ claim never uses unix.ProcessControl except [
 
 fn run(given: Options) -> u8 {
   // The trials that were run are analyzed, each under the name that the user gave its process.
-  claim before analysis.analyze(records, candidates, _, _, ended_in_error) {
+  claim before analysis.analyze(records, candidates, _, members, ended_in_error) {
     experiment.run returned Results { records, ended_in_error }
       and every candidate in candidates { given.run.get(candidate.0)?.0 == candidate.1 }
+      and every command in given.run { members.has(command.0) }
   }
 
   // Nothing that happens after a trial keeps it from being analyzed.

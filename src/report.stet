@@ -93,6 +93,8 @@ fn largest_gain(analysis: Analysis) -> Gain? {
 
 // Returns the sentences that go below a chart.
 pub fn remarks(analysis: Analysis) -> List<Text> {
+  claim every member in analysis.excused { result.has(helpers_caution(member)) }
+
   var lines = List<Text>()
   if largest_gain(analysis) is some(best) {
     gain = "{best.percent.to_fixed(1)}% more jobs"
@@ -120,11 +122,7 @@ pub fn remarks(analysis: Analysis) -> List<Text> {
     }
   }
 
-  for member in analysis.excused {
-    lines.push(
-      "Caution: processes of {member} ended during kept trials, and --helpers may have hidden a restart."
-    )
-  }
+  for member in analysis.excused { lines.push(helpers_caution(member)) }
 
   if analysis.ended_in_error { lines.push("Caution: an error stopped the run early.") }
 
@@ -133,6 +131,10 @@ pub fn remarks(analysis: Analysis) -> List<Text> {
   }
 
   lines
+}
+
+fn helpers_caution(member: Str) -> Text {
+  "Caution: processes of {member} ended during kept trials, and --helpers may have hidden a restart."
 }
 
 fn has_estimate(curve: Curve) -> Bool {

@@ -86,6 +86,12 @@ pub fn Roster.check<W: Workload>(edit self, edit workload: W) {
     every id, _ in @required { is_alive(_, id) returned true }
   }
 
+  // An end or a restart that's noticed never passes without a record, and no record is lost.
+  claim @excused.has_all(old @excused)
+  claim if succeeds and @excused.is_empty() {
+    is_alive never returned false and Traces.update never returned some(_)
+  }
+
   var death: Death? = none
   for at, member in @members {
     found = residents(edit workload, at, member)
@@ -116,6 +122,13 @@ pub fn Roster.check<W: Workload>(edit self, edit workload: W) {
 }
 
 fn Roster.check_helpers<W: Workload>(edit self, workload: W) {
+  // A helper is let go only once its member has been excused.
+  claim if succeeds {
+    every id, helper in old @helpers {
+      @required.has(id) or @helpers.has(id) or @excused.has(helper.member)
+    }
+  }
+
   for id, resident in replace(edit @helpers, Map()) {
     if @required.has(id) { continue }
     if is_alive(workload, id) { @helpers[id] = resident } else { @excused.add(resident.member) }
