@@ -8,11 +8,21 @@ import tempfile
 import time
 
 PROGRAM = os.environ["PROGRAM"]
-STAGE = os.path.join(os.path.dirname(os.path.abspath(__file__)), "..", "example", "stage.py")
+HERE = os.path.dirname(os.path.abspath(__file__))
+STAGE = os.path.join(HERE, "..", "example", "stage.py")
 
 
 def stage(arguments):
     return shlex.join([sys.executable, STAGE]) + " " + arguments
+
+
+def ring(a="threads 0", b="threads 0"):
+    """Returns two commands that pass one job back and forth, each beside the given idle crowd."""
+    crowded = shlex.join([sys.executable, os.path.join(HERE, "crowded_stage.py")])
+    return {
+        "a": f"{crowded} {a} {shlex.quote(STAGE)} 10 a b --in-flight 1",
+        "b": f"{crowded} {b} {shlex.quote(STAGE)} 7 b a --log jobs",
+    }
 
 
 def command_line(options, **commands):
