@@ -575,3 +575,25 @@ test "a new process may pass through a wrapper on the way to its program" {
     expect listed.check(edit workload) succeeds
   }
 }
+
+type CrowdSize = Size where it <= 40
+
+fn idle_children(count: Size) -> List<(Int, Task)> {
+  List.filled_by(count, at => (200 + at, Task { parent: shell, group: shell }))
+}
+
+// Opening a file in /proc takes several times as long as reading it.
+fn files_opened() -> Int {
+  Fs.read.calls.size + Fs.list.calls.size + Disk.open.calls.size
+}
+
+test "looks and checks open no file for a process that has been listed" (count: CrowdSize) {
+  var (_, workload) = start_among(idle_children(count))
+  var listed = begin_roster(edit workload, has_helpers: each(false, true))
+  before = files_opened()
+  _ = workload.activity(0)
+  listed.check(edit workload)
+
+  // Each of the two asks whether the command is still alive.
+  expect files_opened() - before == 2
+}

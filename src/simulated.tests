@@ -12,6 +12,9 @@ pub data Stage {
   worked_ms: Int = 0,
   is_paused: Bool = false,
   pause_count: Int = 0,
+  // A signal has to reach all of them, so the stage goes on a millisecond late for every 200.
+  threads: Size = 1,
+  wakes_at_ms: Int = 0,
   has_helpers: Bool = false,
   command_ends_at_ms: Int? = none,
 }
@@ -60,7 +63,8 @@ fn Simulated.catch_up(edit self) {
     if @stalls_at_ms is some(time) and 0 <= @age_ms - time < @stall_ms { continue }
     if @stages.any(stage => stage.is_paused) { @paused_ms += 1 }
 
-    is_working = @stages.map(stage => stage.queue > 0 and not stage.is_paused)
+    is_working =
+      @stages.map(stage => stage.queue > 0 and not stage.is_paused and @age_ms > stage.wakes_at_ms)
     for at, works in is_working {
       if works { @work(at) }
     }
@@ -98,6 +102,7 @@ pub Simulated is Workload {
   fn resume(edit self, member: Size) {
     @pass(@resume_lag.before)
     @stages[member].is_paused = false
+    @stages[member].wakes_at_ms = @age_ms + @stages[member].threads / 200
     @pass(@resume_lag.after)
   }
 

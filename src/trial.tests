@@ -286,3 +286,28 @@ test "a measurement says if the chosen process's bursts were missed" {
   var workload = Simulated.new([cost_ms, 5], 1)
   expect run(edit workload, :speed_up(0, 50)).missed_bursts == is_missed
 }
+
+type Threads = Size where 1 <= it <= 2000
+
+test "whatever the crowd, a gain is within a fifth of the truth or the crowd gets the blame" (
+  drawn: Threads,
+  is_in_first: Bool,
+) {
+  (crowded, threads) = (if is_in_first { 0 } else { 1 }, each(Size(drawn), 200, 250, 251))
+  (chosen, true_gain) = each((0, 0.417), (1, 0.259))
+  var workload = Simulated.new([10, 7], 1)
+  workload.stages[crowded].threads = threads
+  measured = run(edit workload, :speed_up(chosen, 50))
+
+  for at in 0..2 {
+    expect remarks_on(measured).contains("Caution: stage{at} has too many threads or processes")
+      == (at == crowded and threads > 250)
+  }
+
+  gain = F64(measured.jobs) * 17_000 / F64(measured.elapsed - measured.delay) - 1
+  if threads > 250 {
+    expect not measured.missed_bursts
+  } else {
+    expect (gain / true_gain - 1).abs() < 0.2
+  }
+}
