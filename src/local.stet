@@ -7,21 +7,27 @@ import tasks
 import unix { ProcessControl, SignalKind }
 import ./jobs { JobFile, Progress }
 import ./pacer { Activity }
+import ./proc_files { ProcFiles }
 import ./procfs { Process, ProcessId }
 import ./workload { Member, Workload }
 
 // How long a process gets to exit after SIGTERM.
 pub const grace = 2s
 
+// A thread has two files in /proc that are read, so this is plenty for any crowd that can be
+// followed.
+const most_open_files = 1024
+
 // A member's command, and everything that it has started.
 type Tree {
   child: exec.Child,
   // The command's shell, which leads a process group. It's none if the command ended at once.
   shell: Process?,
+  files: ProcFiles,
   // The live processes that surveys have found.
-  known: List<ProcessId> = [],
+  known: Set<ProcessId> = Set(),
   // Those outside the shell's group, which need their own signals.
-  strays: List<ProcessId> = [],
+  strays: Set<ProcessId> = Set(),
   has_brief_strays: Bool = false,  // One of them has ended.
   is_paused: Bool = false,
 }
@@ -41,10 +47,16 @@ pub fn LocalWorkload.start(members: [Member], take job_file: JobFile) -> LocalWo
     }
 
     shell = procfs.find(Exec.pid(child))
-    trees.push(Tree { child, shell })
+    trees.push(Tree { child, shell, files: ProcFiles.new(room_for_files(members.size)) })
   }
 
   LocalWorkload { trees, job_file }
+}
+
+// The members share half of the files that this program may have open.
+fn room_for_files(member_count: Size) -> Int {
+  :ok(allowed, _) = unix.Process.resource_limit(:files) else return 0
+  min(allowed / 2 / member_count, most_open_files)
 }
 
 // Returns once all the processes are gone, so that the next trial finds their ports and files free.
@@ -79,7 +91,7 @@ fn Tree.kill_leftovers(self) {
 }
 
 // Returns the keeper and then its descendants, or none once the command has ended.
-fn Tree.family(self) -> List<Process>? {
+fn Tree.family(edit self) -> List<Process>? {
   // They all descend from this program.
   claim if succeeds and result is some(processes) {
     procfs.is_one_family(processes)
@@ -88,7 +100,7 @@ fn Tree.family(self) -> List<Process>? {
   }
 
   shell = try @shell
-  family = procfs.family(shell.parent)
+  family = procfs.family(edit @files, shell.parent)
 
   // If the keeper was killed, that pid may be a stranger's, or that of whoever adopted the shell.
   if family.first()?.parent != unix.Process.pid() { return none }
@@ -158,17 +170,18 @@ fn Tree.survey(edit self) -> List<Process>? {
   live = family.filter(process => process.id.pid != shell.parent and not process.has_ended)
 
   // A survey can miss a live process, and one that was forgotten during a pause would stay frozen.
-  @known.retain(id => live.any(process => process.id == id) or procfs.is_alive(id))
+  listed = Set.of(live.map(process => process.id))
+  @known.retain(id => listed.has(id) or procfs.is_alive(id))
   stray_count = @strays.size
   @strays.retain(stray => @known.has(stray))
   if @strays.size < stray_count { @has_brief_strays = true }
 
   for process in live {
-    @known.push_unique(process.id)
+    @known.add(process.id)
     if process.group == shell.id.pid or @strays.has(process.id) { continue }
 
     // It may have missed the group's latest signal, whichever that was.
-    @strays.push(process.id)
+    @strays.add(process.id)
     signal_stray(process.id, if @is_paused { :stop } else { :cont })
   }
 
@@ -176,7 +189,7 @@ fn Tree.survey(edit self) -> List<Process>? {
 }
 
 pub LocalWorkload is Workload {
-  fn activity(self, member: Size) -> Activity {
+  fn activity(edit self, member: Size) -> Activity {
     family = @trees[member].family() else return Activity { cpu: 0, is_running: false }
     Activity {
       cpu: family.sum(process => process.cpu),

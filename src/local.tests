@@ -48,16 +48,30 @@ fn start_among(others: [(Int, Task)], ignores_signals: Bool = false) -> (Machine
   (machine, LocalWorkload.start(members, JobFile.open("jobs", :log)))
 }
 
-// Shows the machine's processes in /proc.
+// Shows the machine's processes in /proc. A file that's still open has nothing to read once its
+// process has gone.
 fn Machine.publish(self) {
-  io.remove_tree("/proc")
+  io.make_folders("/proc")
+  for pid in io.list_names("/proc").filter_map(name => name.to_int()) {
+    if @tasks.has(pid) { continue }
+    rewrite("/proc/{pid}/stat", "")
+    list_children(pid, [])
+    io.remove_tree("/proc/{pid}")
+  }
+
   ProcessControl.live_pids = @tasks.keys()
   for pid, task in @tasks {
     ProcessControl.start_times[pid] = task.start_time
     io.make_folders("/proc/{pid}/task/{pid}")
-    io.save("/proc/{pid}/stat", task.stat_line(pid))
+    rewrite("/proc/{pid}/stat", task.stat_line(pid))
     list_children(pid, @tasks.keys().filter(other => @tasks[other].parent == pid))
   }
+}
+
+fn rewrite(path: Path, text: Str) {
+  file = io.open_to_write(path)
+  file.resize(0)
+  file.write_at(0, text)
 }
 
 // The fields are numbered as in proc(5).
@@ -78,7 +92,7 @@ fn Task.stat_line(self, pid: Int) -> Text {
 }
 
 fn list_children(parent: Int, children: [Int]) {
-  io.save("/proc/{parent}/task/{parent}/children", children.map(pid => "{pid}").join(" "))
+  rewrite("/proc/{parent}/task/{parent}/children", children.map(pid => "{pid}").join(" "))
 }
 
 // Delivers the signals that have been sent since the last call.

@@ -1,6 +1,7 @@
 // Reads processes and their descendants from /proc.
 import io
 import ./pauses { Micros }
+import ./proc_files { Name, ProcFiles, unless_vanished }
 
 // Linux reports CPU time in hundredths of a second, whatever the kernel's own tick.
 const micros_per_tick = 10_000
@@ -61,48 +62,48 @@ fn parse_stat(line: [u8]) -> Process? {
 
 fn field(after_name: [[u8]], number: Int) -> Int? { (try after_name.get(number - 3)).to_int() }
 
-// A process can exit between any two reads, and that shows as one of several errors.
-fn has_vanished(path: Path, failure: io.Error) -> Bool {
-  failure.reason is :missing or not io.exists(path)
+fn read_stat(edit files: ProcFiles, name: Name) -> Process? {
+  line = try files.read(name)
+  parse_stat(line) else fail io.error(name.path(), :invalid)
 }
 
-fn read_if_present(path: Path) -> List<u8>? {
-  io.read(path) catch e {
-    if has_vanished(path, e) { return none } else { fail e }
-  }
-}
+fn read_process(edit files: ProcFiles, pid: Int) -> Process? {
+  claim if succeeds and result is some(process) { process.id.pid == pid }
 
-fn read_stat(path: Path) -> Process? {
-  line = try read_if_present(path)
-  parse_stat(line) else fail io.error(path, :invalid)
+  process = try read_stat(edit files, :stat(pid))
+  if process.id.pid != pid { fail io.error(Name.stat(pid).path(), :invalid) }
+  process
 }
 
 // Returns none if there's no such process. Only its first thread counts for `is_running`.
 pub fn find(pid: Int) -> Process? {
   claim if succeeds and result is some(process) { process.id.pid == pid }
 
-  path: Path = "/proc/{pid}/stat"
-  process = try read_stat(path)
-  if process.id.pid != pid { fail io.error(path, :invalid) }
-  process
+  var files = ProcFiles.new(room: 0)
+  read_process(edit files, pid)
 }
 
 pub fn is_alive(id: ProcessId) -> Bool {
   find(id.pid) is some(process) and process.id == id and not process.has_ended
 }
 
-fn threads_of(pid: Int) -> List<Text> {
-  folder: Path = "/proc/{pid}/task"
-  io.list_names(folder) catch e {
-    if has_vanished(folder, e) { return [] } else { fail e }
-  }
+fn threads_of(process: Process) -> List<Int> {
+  if process.threads == 1 { return [process.id.pid] }
+
+  folder: Path = "/proc/{process.id.pid}/task"
+  names = unless_vanished(folder, () => io.list_names(folder)) else return []
+  names.filter_map(name => name.to_int())
 }
 
 // Tries the newest threads first, since one that was started for a single job is soon gone.
-fn has_running_thread(pid: Int) -> Bool {
-  threads_of(pid)
-    .reversed()
-    .any(thread => read_stat("/proc/{pid}/task/{thread}/stat")?.is_running == true)
+fn has_running_thread(edit files: ProcFiles, process: Process) -> Bool {
+  for thread in reverse threads_of(process) {
+    if read_stat(edit files, :thread_stat(process.id.pid, thread))?.is_running == true {
+      return true
+    }
+  }
+
+  false
 }
 
 // Each process but the first is a child of an earlier one, so all descend from the first.
@@ -114,27 +115,31 @@ pub spec fn is_one_family(processes: [Process]) -> Bool {
 
 // Returns the process `root` and all its descendants. One that starts or ends meanwhile may be
 // missed, and so may its siblings, so ask `is_alive` before concluding that one is gone.
-pub fn family(root: Int) -> List<Process> {
+pub fn family(edit files: ProcFiles, root: Int) -> List<Process> {
   claim if succeeds { is_one_family(result) }
 
   var found = List<Process>(), waiting: List<Int> = [root]
+  var pids = Set<Int>(), threads = Set<Int>()
   while waiting.pop() is some(pid) {
-    if found.any(process => process.id.pid == pid) { continue }
-    var process = find(pid) else continue
+    if pids.has(pid) { continue }
+    var process = read_process(edit files, pid) else continue
 
     // A child may have ended since it was listed, and its pid may be a stranger's by now.
-    if not found.is_empty() and not found.any(other => other.id.pid == process.parent) { continue }
+    if not found.is_empty() and not pids.has(process.parent) { continue }
 
-    for thread in threads_of(pid) {
-      children = read_if_present("/proc/{pid}/task/{thread}/children") else continue
+    for thread in threads_of(process) {
+      threads.add(thread)
+      children = files.read(:children(pid, thread)) else continue
       waiting.append(children.words().filter_map(word => word.to_int()))
     }
 
     // This goes stale quickest, so it's read last.
-    if process.threads > 1 { process.is_running = has_running_thread(pid) }
+    if process.threads > 1 { process.is_running = has_running_thread(edit files, process) }
+    pids.add(pid)
     found.push(process)
   }
 
+  files.close_all_but(threads)
   found
 }
 

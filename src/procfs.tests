@@ -51,10 +51,15 @@ fn machine() -> FakeDisk {
 
 with Fs, Disk, FileInfo, FileControl = machine()
 
+fn family_of(root: Int) -> List<Process> {
+  var files = ProcFiles.new(room: 100)
+  family(edit files, root)
+}
+
 test "a family has the descendants of every thread" {
-  expect family(10).map(process => (process.id.pid, process.is_running))
+  expect family_of(10).map(process => (process.id.pid, process.is_running))
     == [(10, true), (12, false), (13, false)]
-  expect family(11).is_empty()
+  expect family_of(11).is_empty()
 }
 
 test "a zombie, a missing process and a reused pid aren't alive" {
@@ -70,5 +75,5 @@ test "a process lives on after its first thread exits" {
 
 test "a stat file that names another process is refused" {
   io.save("/proc/13/stat", stat_line(1, "S", parent: 12))
-  expect family(10) fails io.Error { reason: :invalid, .. }
+  expect family_of(10) fails io.Error { reason: :invalid, .. }
 }

@@ -32,6 +32,11 @@ spec fn has_surveyed(members: [Member]) -> Bool {
   every at in 0..members.size { residents(_, at, members[at]) returned _ }
 }
 
+// A survey lists only live processes.
+spec fn was_listed(id: ProcessId) -> Bool {
+  any residents returned found { found.has(id) }
+}
+
 // Fails if a member's command has ended. Other processes may come and go while a workload starts.
 pub fn check_commands<W: Workload>(edit workload: W, members: [Member]) {
   for at, member in members {
@@ -83,7 +88,7 @@ pub fn Roster.check<W: Workload>(edit self, edit workload: W) {
   }
 
   claim if succeeds {
-    every id, _ in @required { is_alive(_, id) returned true }
+    every id, _ in @required { was_listed(id) or is_alive(_, id) returned true }
   }
 
   // An end or a restart that's noticed never passes without a record, and no record is lost.
@@ -92,11 +97,12 @@ pub fn Roster.check<W: Workload>(edit self, edit workload: W) {
     is_alive never returned false and Traces.update never returned some(_)
   }
 
-  var death: Death? = none
+  var death: Death? = none, listed = Set<ProcessId>()
   for at, member in @members {
     found = residents(edit workload, at, member)
     if member.has_helpers { add_all(edit @helpers, found) } else { add_all(edit @required, found) }
     for id, resident in found {
+      listed.add(id)
       name = resident.process.name
       match @traces.update(resident.process) {
         some(:restarted) if @required.has(id) => death = :process_restarted(member.name, name)
@@ -107,9 +113,9 @@ pub fn Roster.check<W: Workload>(edit self, edit workload: W) {
     }
   }
 
-  @check_helpers(workload)
+  @check_helpers(workload, listed)
   for id, resident in @required {
-    if not is_alive(workload, id) {
+    if not listed.has(id) and not is_alive(workload, id) {
       death = :process_ended(resident.member, resident.process.name)
     }
   }
@@ -121,7 +127,7 @@ pub fn Roster.check<W: Workload>(edit self, edit workload: W) {
   fail cause
 }
 
-fn Roster.check_helpers<W: Workload>(edit self, workload: W) {
+fn Roster.check_helpers<W: Workload>(edit self, workload: W, listed: Set<ProcessId>) {
   // A helper is let go only once its member has been excused.
   claim if succeeds {
     every id, helper in old @helpers {
@@ -131,7 +137,11 @@ fn Roster.check_helpers<W: Workload>(edit self, workload: W) {
 
   for id, resident in replace(edit @helpers, Map()) {
     if @required.has(id) { continue }
-    if is_alive(workload, id) { @helpers[id] = resident } else { @excused.add(resident.member) }
+    if listed.has(id) or is_alive(workload, id) {
+      @helpers[id] = resident
+    } else {
+      @excused.add(resident.member)
+    }
   }
 }
 

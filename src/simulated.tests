@@ -86,7 +86,7 @@ fn Simulated.work(edit self, at: Int) {
 }
 
 pub Simulated is Workload {
-  fn activity(self, member: Size) -> Activity {
+  fn activity(edit self, member: Size) -> Activity {
     if @look_lag > 0s { _ = Timer.sleep(@look_lag) }
     stage = @stages[member]
     Activity { cpu: stage.worked_ms / 10 * 10_000, is_running: stage.queue > 0 }

@@ -128,7 +128,7 @@ fn run_trial<W: Workload>(
   var trial = Trial {
     watched,
     partners: partners_of(treatment, members.size),
-    pacer: Pacer.new(speedup, activity_of(workload, watched).cpu),
+    pacer: Pacer.new(speedup, activity_of(edit workload, watched).cpu),
     roster: Roster.begin(edit workload, members),
     roster_checked: start,
     patience: timing.patience,
@@ -161,7 +161,7 @@ fn run_trial<W: Workload>(
 }
 
 // A placebo watches no member, and is paced as if by one that never stops running.
-fn activity_of<W: Workload>(workload: W, watched: Size?) -> Activity {
+fn activity_of<W: Workload>(edit workload: W, watched: Size?) -> Activity {
   member = watched else return Activity { cpu: Clock.monotonic_micros(), is_running: true }
   workload.activity(member)
 }
@@ -215,7 +215,7 @@ fn Trial.look<W: Workload>(edit self, edit workload: W) {
   if jobs > 0 { @latest_job = @now }
   if @now - @latest_job >= @patience.micros() { fail Discard.no_jobs }
 
-  @pacer.observe(@now - before, activity_of(workload, @watched))
+  @pacer.observe(@now - before, activity_of(edit workload, @watched))
   if @pacer.is_pausing { @pause_partners(edit workload) } else { @resume_partners(edit workload) }
 }
 

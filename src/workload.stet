@@ -14,7 +14,7 @@ pub data Member {
 
 // Members are named by their position in the list that the workload was started from.
 pub trait Workload {
-  activity(self, member: Size) -> Activity fails io.Error
+  activity(edit self, member: Size) -> Activity fails io.Error
   pause(edit self, member: Size) fails io.Error
   resume(edit self, member: Size) fails io.Error
 
