@@ -29,6 +29,9 @@
 - A process's running time includes its threads and descendants. It's the smaller of their CPU time
   and the time that any of them was seen to run, so threads that run side by side count once.
   CPU time that /proc may have rounded away or dropped is taken to have been used.
+- Partners with many threads are slow to wake, so they get fewer and longer pauses, mostly as a burst starts.
+- A crowd gets its caution if it was listed in any kept trial, even a control run. Such a trial doesn't
+  count toward a caution about bursts.
 - A round has two control runs, a placebo and each speedup of each process, in a random order.
 - A trial waits for the first job, warms up with its pauses on, and then counts from one completed
   job to the first that's completed after `--trial` has passed.

@@ -22,6 +22,7 @@ pub data Analysis {
   baseline: Baseline,
   placebo: Finding,
   curves: List<Curve>,
+  crowded: List<Text>,  // The members that had too many threads to follow in a kept trial.
   excused: List<Text>,  // The members in which --helpers let an end pass in a kept trial.
   discarded: Size,
   ended_in_error: Bool,
@@ -222,6 +223,7 @@ pub fn analyze(
     baseline,
     placebo: baseline.finding(records, :placebo),
     curves,
+    crowded: members.filter(member => any_kept(records, measured => measured.crowded.has(member))),
     excused: members.filter(member => any_kept(records, measured => measured.excused.has(member))),
     discarded: records.count(record => record.outcome is :discarded(_)),
     ended_in_error,

@@ -30,6 +30,7 @@ type Tree {
   strays: Set<ProcessId> = Set(),
   has_brief_strays: Bool = false,  // One of them has ended.
   is_paused: Bool = false,
+  crowd: Size = 0,
 }
 
 pub type LocalWorkload { trees: List<Tree>, job_file: JobFile }
@@ -185,6 +186,7 @@ fn Tree.survey(edit self) -> List<Process>? {
     signal_stray(process.id, if @is_paused { :stop } else { :cont })
   }
 
+  @crowd = max(@crowd, live.sum(process => process.threads))
   live
 }
 
@@ -204,6 +206,7 @@ pub LocalWorkload is Workload {
   fn pause(edit self, member: Size) { @trees[member].pause() }
   fn resume(edit self, member: Size) { @trees[member].resume() }
   fn survey(edit self, member: Size) -> List<Process>? { @trees[member].survey() }
+  fn crowd(self, member: Size) -> Size { @trees[member].crowd }
   fn is_alive(self, id: ProcessId) -> Bool { procfs.is_alive(id) }
 
   fn progress(edit self) -> Progress { @job_file.progress() }

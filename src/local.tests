@@ -18,6 +18,7 @@ data Task {
   group: Int,
   start_time: Int = 1,
   name: Text = "app",
+  threads: Int = 1,
   stack: Int = 0x7ffc_0000_0000,  // It moves when a program is loaded.
   is_loading: Bool = false,
   cpu_ms: Int = 0,
@@ -83,7 +84,7 @@ fn Task.stat_line(self, pid: Int) -> Text {
   fields[11] = @children_faults
   fields[14] = @cpu_ms / 10
   fields[16] = @children_cpu_ms / 10
-  fields[20] = 1
+  fields[20] = @threads
   fields[22] = @start_time
   fields[26] = if @is_loading { 0 } else { 0x40_0000 }
   fields[28] = @stack
@@ -610,4 +611,16 @@ test "looks and checks open no file for a process that has been listed" (count: 
 
   // Each of the two asks whether the command is still alive.
   expect files_opened() - before == 2
+}
+
+test "a member's crowd is the most threads that its processes have had together" (
+  count: CrowdSize,
+) {
+  var (machine, workload) = start_among(idle_children(count))
+  for threads in [300, 1] {
+    machine.tasks[shell].threads = threads
+    machine.publish()
+    _ = workload.survey(0)
+    expect workload.crowd(0) == 300 + count
+  }
 }

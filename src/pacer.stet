@@ -14,6 +14,10 @@ const cpu_rounding: Micros = 20_000
 // Partners take a moment to wake, which no pause measures, so very short pauses aren't worth it.
 const shortest_pause: Micros = 1000
 
+// A crowd takes longer, so it's left running until this much is owed for each of its threads.
+// What's owed is then mostly paid as a burst starts, where a late end to the pause does no harm.
+const wait_per_thread = 30
+
 // Linux has no more pids than this.
 type ProcessCount = Int where 0 <= it <= 1 << 22
 
@@ -96,7 +100,8 @@ pub fn Pacer.new(speedup: Speedup, cpu: Micros) -> Pacer {
 }
 
 // Takes in a look at the chosen process, `elapsed` after the last one, and sets `is_pausing`.
-pub fn Pacer.observe(edit self, elapsed: Micros, activity: Activity) {
+// `crowd` is the number of threads in the partners.
+pub fn Pacer.observe(edit self, elapsed: Micros, activity: Activity, crowd: Size = 0) {
   claim @speedup == old @speedup and @first_cpu == old @first_cpu
   claim @looks == old @looks + [Look { elapsed, activity }]
   claim @paused == old @paused + (if old @is_pausing { elapsed } else { 0 })
@@ -104,9 +109,9 @@ pub fn Pacer.observe(edit self, elapsed: Micros, activity: Activity) {
   // A pause starts or goes on only while the process runs.
   claim if @is_pausing { activity.is_running and @speedup > 0 }
 
-  // The pauses don't fall more than a millisecond behind while it runs.
+  // While it runs, the pauses don't fall more than a millisecond behind, or 30 us for each thread.
   claim if activity.is_running and not @is_pausing {
-    100 * (@paused + 1000) > @speedup * running_time_in(@first_cpu, @looks)
+    100 * (@paused + max(1000, 30 * crowd)) > @speedup * running_time_in(@first_cpu, @looks)
   }
 
   @looks = proof_only(@looks + [Look { elapsed, activity }])
@@ -126,7 +131,13 @@ pub fn Pacer.observe(edit self, elapsed: Micros, activity: Activity) {
   @latest_cpu = max(@latest_cpu, activity.cpu + cpu_rounding * activity.processes)
 
   owed = @running_time() * @speedup / 100 - @paused
-  @is_repaying = if @is_repaying { owed > 0 } else { owed >= shortest_pause }
+  overdue = if activity.is_running {
+    max(shortest_pause, wait_per_thread * crowd)
+  } else {
+    shortest_pause
+  }
+
+  @is_repaying = if @is_repaying { owed > 0 } else { owed >= overdue }
   @is_pausing = activity.is_running and @is_repaying
 }
 

@@ -51,3 +51,16 @@ test "a pause that ran long is made up for" {
   expect not pacer.is_pausing
   expect pacer.paused == 10_000
 }
+
+test "a crowd gets its share in fewer pauses, one for each burst at most" {
+  var pacer = Pacer.new(50, cpu: 0), pauses = 0
+  for look in 0..17_000 {
+    was_pausing = pacer.is_pausing
+    is_running = look % 170 < 70
+    pacer.observe(100, Activity { cpu: look * 100, is_running }, crowd: 200)
+    if pacer.is_pausing and not was_pausing { pauses += 1 }
+  }
+
+  expect pacer.paused / 1000 is 344..=350
+  expect pauses <= 100
+}

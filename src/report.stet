@@ -122,6 +122,12 @@ pub fn remarks(analysis: Analysis) -> List<Text> {
     }
   }
 
+  for member in analysis.crowded {
+    lines.push(
+      "Caution: {member} has too many threads or processes to follow, so gains may be understated."
+    )
+  }
+
   for member in analysis.excused { lines.push(helpers_caution(member)) }
 
   if analysis.ended_in_error { lines.push("Caution: an error stopped the run early.") }

@@ -132,6 +132,8 @@ pub Simulated is Workload {
     processes
   }
 
+  fn crowd(self, member: Size) -> Size { @stages[member].threads }
+
   fn is_alive(self, id: ProcessId) -> Bool {
     @lives[id.pid].from_ms <= @age_ms < @lives[id.pid].to_ms
   }

@@ -11,6 +11,9 @@ const roster_interval = 20ms
 // After a longer gap between looks, as from Ctrl-Z, the pauses no longer follow the running time.
 const longest_gap = 500ms
 
+// With more threads than this in a member, looks and signals are too slow to follow the work.
+const largest_crowd = 250
+
 pub type Treatment =
   | control
   | speed_up(member: Size, speedup: Speedup)
@@ -29,6 +32,7 @@ pub data Measurement {
   elapsed: Micros,
   delay: Micros,
   missed_bursts: Bool = false,
+  crowded: Set<Text> = Set(),  // The members that had too many threads to follow.
   // The members in which an end or a restart was let pass, because they have helpers.
   excused: Set<Text> = Set(),
 } where jobs > 0 and delay < elapsed
@@ -151,13 +155,26 @@ fn run_trial<W: Workload>(
   elapsed = trial.now - from
   delay = pauses.delay_within(trial.pauses, Span { from, to: trial.now })
   if delay == elapsed { fail Discard.always_paused }
+
+  crowded = crowded_members(workload, members)
   Measurement {
     jobs: trial.jobs - earlier_jobs,
     elapsed,
     delay,
-    missed_bursts: trial.pacer.has_missed_bursts(),
+    // Beside such a crowd, even long bursts are missed.
+    missed_bursts: crowded.is_empty() and trial.pacer.has_missed_bursts(),
+    crowded,
     excused: trial.roster.excused,
   }
+}
+
+fn crowded_members<W: Workload>(workload: W, members: [Member]) -> Set<Text> {
+  var crowded = Set<Text>()
+  for at, member in members {
+    if workload.crowd(at) > largest_crowd { crowded.add(member.name) }
+  }
+
+  crowded
 }
 
 // A placebo watches no member, and is paced as if by one that never stops running.
@@ -215,7 +232,8 @@ fn Trial.look<W: Workload>(edit self, edit workload: W) {
   if jobs > 0 { @latest_job = @now }
   if @now - @latest_job >= @patience.micros() { fail Discard.no_jobs }
 
-  @pacer.observe(@now - before, activity_of(edit workload, @watched))
+  crowd = min(@partners.sum(partner => workload.crowd(partner)), largest_crowd)
+  @pacer.observe(@now - before, activity_of(edit workload, @watched), crowd)
   if @pacer.is_pausing { @pause_partners(edit workload) } else { @resume_partners(edit workload) }
 }
 

@@ -20,6 +20,10 @@ pub trait Workload {
 
   // Returns the member's live processes, or none if its command has ended.
   survey(edit self, member: Size) -> List<Process>? fails io.Error
+
+  // Returns the most threads that a survey has found in the member. Each process has at least one.
+  crowd(self, member: Size) -> Size
+
   is_alive(self, id: ProcessId) -> Bool fails io.Error
   progress(edit self) -> Progress fails io.Error | NotACount
 }
