@@ -100,11 +100,19 @@ pub fn Pacer.new(speedup: Speedup, cpu: Micros) -> Pacer {
 }
 
 // Takes in a look at the chosen process, `elapsed` after the last one, and sets `is_pausing`.
-// `crowd` is the number of threads in the partners.
-pub fn Pacer.observe(edit self, elapsed: Micros, activity: Activity, crowd: Size = 0) {
+// `crowd` is the number of threads in the partners, and `signaling` is the part of `elapsed` that
+// it took to start a pause.
+pub fn Pacer.observe(
+  edit self,
+  elapsed: Micros,
+  activity: Activity,
+  crowd: Size = 0,
+  signaling: Micros = 0,
+) {
+  require signaling <= elapsed
   claim @speedup == old @speedup and @first_cpu == old @first_cpu
   claim @looks == old @looks + [Look { elapsed, activity }]
-  claim @paused == old @paused + (if old @is_pausing { elapsed } else { 0 })
+  claim @paused == old @paused + (if old @is_pausing { elapsed - signaling } else { 0 })
 
   // A pause starts or goes on only while the process runs.
   claim if @is_pausing { activity.is_running and @speedup > 0 }
@@ -118,8 +126,8 @@ pub fn Pacer.observe(edit self, elapsed: Micros, activity: Activity, crowd: Size
 
   was_pausing = replace(edit @is_pausing, false)
   if was_pausing {
-    @paused += elapsed
-    if not activity.is_running { @paused_while_idle += elapsed }
+    @paused += elapsed - signaling
+    if not activity.is_running { @paused_while_idle += elapsed - signaling }
   }
 
   if activity.is_running {

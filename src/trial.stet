@@ -71,6 +71,7 @@ type Trial {
   patience: Duration,
   // When each of `partners` was paused. It's empty while they run.
   paused_at: List<Micros> = [],
+  signaling: Micros = 0,  // How long the latest look took to start a pause.
   pauses: List<Span> = [],
   // As of the latest look.
   now: Micros,
@@ -233,7 +234,8 @@ fn Trial.look<W: Workload>(edit self, edit workload: W) {
   if @now - @latest_job >= @patience.micros() { fail Discard.no_jobs }
 
   crowd = min(@partners.sum(partner => workload.crowd(partner)), largest_crowd)
-  @pacer.observe(@now - before, activity_of(edit workload, @watched), crowd)
+  signaling = replace(edit @signaling, 0)
+  @pacer.observe(@now - before, activity_of(edit workload, @watched), crowd, signaling)
   if @pacer.is_pausing { @pause_partners(edit workload) } else { @resume_partners(edit workload) }
 }
 
@@ -241,8 +243,11 @@ fn Trial.look<W: Workload>(edit self, edit workload: W) {
 // signal, the time that the partner ran meanwhile isn't taken for a pause.
 fn Trial.pause_partners<W: Workload>(edit self, edit workload: W) {
   for partner in @partners[@paused_at.size..] {
+    asked_at = Clock.monotonic_micros()
     workload.pause(partner)
-    @paused_at.push(Clock.monotonic_micros())
+    paused_at = Clock.monotonic_micros()
+    if @paused_at.is_empty() { @signaling = paused_at - asked_at }
+    @paused_at.push(paused_at)
   }
 }
 

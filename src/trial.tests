@@ -74,6 +74,16 @@ test "pauses that begin and end at different moments are subtracted exactly, and
   expect measured.delay == true_delay(workload, measured)
 }
 
+test "the time that it takes to signal a partner isn't part of its share" {
+  var workload = Simulated {
+    ..Simulated.new([20, 30], 1),
+    pause_lag: SignalLag { before: each(0ms, 1ms, 3ms) },
+  }
+
+  measured = run(edit workload, :speed_up(1, 50))
+  expect measured.delay / measured.jobs is 14_000..=16_000
+}
+
 type LagMs = Int where 0 <= it <= 4
 
 test "time in which every partner ran is never subtracted, however signals are held up" (
