@@ -18,6 +18,11 @@ pub const grace = 2s
 // followed.
 const most_open_files = 1024
 
+// Up to this many threads can be listed at every look.
+const small_crowd = 32
+
+const idle = Activity { cpu: 0, is_running: false }
+
 // A member's command, and everything that it has started.
 type Tree {
   child: exec.Child,
@@ -31,6 +36,8 @@ type Tree {
   has_brief_strays: Bool = false,  // One of them has ended.
   is_paused: Bool = false,
   crowd: Size = 0,
+  activity: Activity = idle,   // As of the latest listing.
+  runner: (Int, Int)? = none,  // The process and the thread that were last seen running.
 }
 
 pub type LocalWorkload { trees: List<Tree>, job_file: JobFile }
@@ -105,7 +112,36 @@ fn Tree.family(edit self) -> List<Process>? {
 
   // If the keeper was killed, that pid may be a stranger's, or that of whoever adopted the shell.
   if family.first()?.parent != unix.Process.pid() { return none }
-  if procfs.is_alive(shell.id) { family } else { none }
+  if not procfs.is_alive(shell.id) { return none }
+
+  @take_note_of(family)
+  family
+}
+
+fn Tree.take_note_of(edit self, family: [Process]) {
+  for process in family {
+    if process.running_thread is some(thread) { @runner = (process.id.pid, thread) }
+  }
+
+  @activity = Activity {
+    cpu: family.sum(process => process.cpu),
+    is_running: family.any(process => process.running_thread is not none),
+    processes: family.size,
+    loses_cpu: family.any(
+      parent => parent.ignores_children and family.any(child => child.parent == parent.id.pid)
+    ),
+  }
+}
+
+fn Tree.look(edit self) -> Activity {
+  // In a crowd, one running thread settles it, and the surveys keep the CPU time up to date.
+  if @crowd > small_crowd
+      and @runner is some((pid, thread))
+      and procfs.is_running(edit @files, pid, thread) {
+    return Activity { ..@activity, is_running: true }
+  }
+
+  if @family() is none { idle } else { @activity }
 }
 
 fn Tree.signal(self, kind: SignalKind) {
@@ -191,18 +227,7 @@ fn Tree.survey(edit self) -> List<Process>? {
 }
 
 pub LocalWorkload is Workload {
-  fn activity(edit self, member: Size) -> Activity {
-    family = @trees[member].family() else return Activity { cpu: 0, is_running: false }
-    Activity {
-      cpu: family.sum(process => process.cpu),
-      is_running: family.any(process => process.is_running),
-      processes: family.size,
-      loses_cpu: family.any(
-        parent => parent.ignores_children and family.any(child => child.parent == parent.id.pid)
-      ),
-    }
-  }
-
+  fn activity(edit self, member: Size) -> Activity { @trees[member].look() }
   fn pause(edit self, member: Size) { @trees[member].pause() }
   fn resume(edit self, member: Size) { @trees[member].resume() }
   fn survey(edit self, member: Size) -> List<Process>? { @trees[member].survey() }

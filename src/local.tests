@@ -55,7 +55,7 @@ fn Machine.publish(self) {
   io.make_folders("/proc")
   for pid in io.list_names("/proc").filter_map(name => name.to_int()) {
     if @tasks.has(pid) { continue }
-    rewrite("/proc/{pid}/stat", "")
+    rewrite_stat(pid, "")
     list_children(pid, [])
     io.remove_tree("/proc/{pid}")
   }
@@ -64,9 +64,14 @@ fn Machine.publish(self) {
   for pid, task in @tasks {
     ProcessControl.start_times[pid] = task.start_time
     io.make_folders("/proc/{pid}/task/{pid}")
-    rewrite("/proc/{pid}/stat", task.stat_line(pid))
+    rewrite_stat(pid, task.stat_line(pid))
     list_children(pid, @tasks.keys().filter(other => @tasks[other].parent == pid))
   }
+}
+
+fn rewrite_stat(pid: Int, line: Str) {
+  rewrite("/proc/{pid}/stat", line)
+  rewrite("/proc/{pid}/task/{pid}/stat", line)
 }
 
 fn rewrite(path: Path, text: Str) {
@@ -623,4 +628,31 @@ test "a member's crowd is the most threads that its processes have had together"
     _ = workload.survey(0)
     expect workload.crowd(0) == 300 + count
   }
+}
+
+type Runners = List<(Pid, Bool)> where it.size <= 8
+
+test "a look at a crowd finds it running just when one of its processes is" (runners: Runners) {
+  var (machine, workload) = start_among(descendants())
+  machine.tasks[shell].threads = 200
+  _ = workload.survey(0)
+  for at, (pid, is_running) in runners {
+    machine.change(:fork(child, pid), now: at + 2)
+    machine.tasks[pid].is_running = is_running
+    if pid == helper and not is_running { machine.change(:exit(pid), now: at + 2) }
+    machine.publish()
+    expect workload.activity(0).is_running == machine.tasks.any((_, task) => task.is_running)
+  }
+}
+
+test "while one process of a crowd runs, a look reads only that one, and a survey adds up the CPU time" {
+  var (machine, workload) = start_among(idle_children(40))
+  machine.tasks[shell].is_running = true
+  machine.tasks[200].cpu_ms = 70
+  machine.publish()
+  _ = workload.survey(0)
+
+  before = Disk.read_at.calls.size
+  expect workload.activity(0) == Activity { cpu: 70_000, is_running: true, processes: 42 }
+  expect Disk.read_at.calls.size - before == 1
 }

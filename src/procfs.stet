@@ -18,9 +18,9 @@ pub data Process {
   parent: Int,
   group: Int,
   threads: Int,
-  cpu: Micros,       // Includes all its threads, and the children that it has waited for.
-  is_running: Bool,  // On a CPU or waiting for one.
-  has_ended: Bool,   // Still listed, but only because its parent hasn't waited for it.
+  cpu: Micros,           // Includes all its threads, and the children that it has waited for.
+  running_thread: Int?,  // One that's on a CPU or waiting for one.
+  has_ended: Bool,       // Still listed, but only because its parent hasn't waited for it.
   // It ignores SIGCHLD, so its children vanish as they end, and their CPU time goes with them.
   ignores_children: Bool,
   // The page faults of the children that it has waited for. Even the briefest child has some.
@@ -44,14 +44,15 @@ fn parse_stat(line: [u8]) -> Process? {
   // The code's address is 0 while there's no program, and 1 if addresses are hidden.
   has_program = (try field(fields, 26)) > 1
 
+  id = ProcessId { pid: try pid.trim().to_int(), start_time: try field(fields, 22) }
   Process {
-    id: ProcessId { pid: try pid.trim().to_int(), start_time: try field(fields, 22) },
+    id,
     name: name.utf8_lossy(),
     parent: try field(fields, 4),
     group: try field(fields, 5),
     threads,
     cpu: try Micros.of(try ticks.checked_mul(micros_per_tick)),
-    is_running: state == "R",
+    running_thread: if state == "R" { id.pid } else { none },
     // A process whose first thread has exited shows as a zombie while the others go on.
     has_ended: (state == "Z" or state == "X") and threads <= 1,
     ignores_children: (try field(fields, 33)) & child_signal_bit != 0,
@@ -75,7 +76,7 @@ fn read_process(edit files: ProcFiles, pid: Int) -> Process? {
   process
 }
 
-// Returns none if there's no such process. Only its first thread counts for `is_running`.
+// Returns none if there's no such process. Only its first thread counts for `running_thread`.
 pub fn find(pid: Int) -> Process? {
   claim if succeeds and result is some(process) { process.id.pid == pid }
 
@@ -96,14 +97,16 @@ fn threads_of(process: Process) -> List<Int> {
 }
 
 // Tries the newest threads first, since one that was started for a single job is soon gone.
-fn has_running_thread(edit files: ProcFiles, process: Process) -> Bool {
+fn find_running_thread(edit files: ProcFiles, process: Process) -> Int? {
   for thread in reverse threads_of(process) {
-    if read_stat(edit files, :thread_stat(process.id.pid, thread))?.is_running == true {
-      return true
-    }
+    if is_running(edit files, process.id.pid, thread) { return thread }
   }
 
-  false
+  none
+}
+
+pub fn is_running(edit files: ProcFiles, pid: Int, thread: Int) -> Bool {
+  read_stat(edit files, :thread_stat(pid, thread))?.running_thread is not none
 }
 
 // Each process but the first is a child of an earlier one, so all descend from the first.
@@ -134,7 +137,10 @@ pub fn family(edit files: ProcFiles, root: Int) -> List<Process> {
     }
 
     // This goes stale quickest, so it's read last.
-    if process.threads > 1 { process.is_running = has_running_thread(edit files, process) }
+    if process.threads > 1 {
+      process.running_thread = find_running_thread(edit files, process)
+    }
+
     pids.add(pid)
     found.push(process)
   }

@@ -16,7 +16,7 @@ test "a stat line is read, whatever the process calls itself" {
     group: 8,
     threads: 1,
     cpu: 1_270_000,
-    is_running: true,
+    running_thread: 42,
     has_ended: false,
     ignores_children: true,
     children_faults: 56,
@@ -57,8 +57,8 @@ fn family_of(root: Int) -> List<Process> {
 }
 
 test "a family has the descendants of every thread" {
-  expect family_of(10).map(process => (process.id.pid, process.is_running))
-    == [(10, true), (12, false), (13, false)]
+  expect family_of(10).map(process => (process.id.pid, process.running_thread))
+    == [(10, some(15)), (12, none), (13, none)]
   expect family_of(11).is_empty()
 }
 

@@ -120,7 +120,7 @@ pub Simulated is Workload {
         group: 0,
         threads: 1,
         cpu: 0,
-        is_running: false,
+        running_thread: none,
         has_ended: false,
         ignores_children: false,
         children_faults: 0,
