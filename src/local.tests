@@ -434,20 +434,25 @@ test "without its keeper, a stop still kills every listed process and no strange
 // A process works for a few milliseconds, and then may end. If it isn't there, the shell starts it.
 data Turn { pid: Int, ms: Int, ends: Bool }
 
+// What the shell does about its children's ends. /proc doesn't show SA_NOCLDWAIT.
+type Reaping = waits | ignores_sigchld | sets_nocldwait
+
 // Returns the running time that's found by a look at the end of each turn, in milliseconds.
-fn running_ms_in(turns: [Turn], ignores_children: Bool) -> Int {
+fn running_ms_in(turns: [Turn], reaping: Reaping) -> Int {
   var (machine, workload) = start_among([])
-  machine.tasks[shell].ignores_children = ignores_children
+  machine.tasks[shell].ignores_children = reaping is :ignores_sigchld
   var pacer = Pacer.new(50, workload.activity(0).cpu)
-  for turn in turns {
-    edit task = machine.tasks.get_or_insert(turn.pid, Task { parent: shell, group: shell })
+  for at, turn in turns {
+    edit task =
+      machine.tasks.get_or_insert(turn.pid, Task { parent: shell, group: shell, start_time: at })
     task.cpu_ms += turn.ms
     task.is_running = true
     machine.publish()
     pacer.observe(1000 * turn.ms, workload.activity(0))
 
     machine.tasks[turn.pid].is_running = false
-    if turn.ends and machine.tasks.swap_remove(turn.pid) is some(ended) and not ignores_children {
+    if turn.ends and machine.tasks.swap_remove(turn.pid) is some(ended) and reaping is :waits {
+      machine.tasks[shell].children_faults += 20
       machine.tasks[shell].children_cpu_ms += ended.cpu_ms
     }
   }
@@ -457,12 +462,12 @@ fn running_ms_in(turns: [Turn], ignores_children: Bool) -> Int {
 
 test "the work of children that nobody waits for is running time" {
   turns = List.filled(10, Turn { pid: helper, ms: 30, ends: true })
-  expect running_ms_in(turns, ignores_children: true) == 300
+  expect running_ms_in(turns, each(:ignores_sigchld, :sets_nocldwait)) == 300
 }
 
 test "work that's spread over many processes is running time, though /proc rounds it away" {
   turns = List.filled_by(20, at => Turn { pid: 200 + at, ms: 9, ends: false })
-  expect running_ms_in(turns, ignores_children: false) == 180
+  expect running_ms_in(turns, :waits) == 180
 }
 
 type TurnMs = Int where 1 <= it <= 40
@@ -473,7 +478,8 @@ test "all of a member's work is running time, whoever does it and however they e
   ignores_children: Bool,
 ) {
   turns = drawn.map(((worker, ms, ends)) => Turn { pid: 200 + Int(worker), ms, ends })
-  expect running_ms_in(turns, ignores_children) == turns.sum(turn => turn.ms)
+  expect running_ms_in(turns, if ignores_children { :ignores_sigchld } else { :waits })
+    == turns.sum(turn => turn.ms)
 }
 
 fn begin_roster(edit workload: LocalWorkload, has_helpers: Bool) -> Roster {

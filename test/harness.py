@@ -10,6 +10,7 @@ import time
 PROGRAM = os.environ["PROGRAM"]
 HERE = os.path.dirname(os.path.abspath(__file__))
 STAGE = os.path.join(HERE, "..", "example", "stage.py")
+FORKING_STAGE = shlex.join([sys.executable, os.path.join(HERE, "forking_stage.py")])
 
 
 def stage(arguments):
