@@ -475,11 +475,10 @@ type Turns = List<(u8, TurnMs, Bool)> where it.size <= 16
 
 test "all of a member's work is running time, whoever does it and however they end" (
   drawn: Turns,
-  ignores_children: Bool,
+  reaping: Reaping,
 ) {
   turns = drawn.map(((worker, ms, ends)) => Turn { pid: 200 + Int(worker), ms, ends })
-  expect running_ms_in(turns, if ignores_children { :ignores_sigchld } else { :waits })
-    == turns.sum(turn => turn.ms)
+  expect running_ms_in(turns, reaping) == turns.sum(turn => turn.ms)
 }
 
 fn begin_roster(edit workload: LocalWorkload, has_helpers: Bool) -> Roster {
@@ -661,4 +660,12 @@ test "while one process of a crowd runs, a look reads only that one, and a surve
   before = Disk.read_at.calls.size
   expect workload.activity(0) == Activity { cpu: 70_000, is_running: true, processes: 42 }
   expect Disk.read_at.calls.size - before == 1
+}
+
+test "no CPU time is taken to be lost while every child that ends is waited for" (steps: Steps) {
+  var (machine, workload) = start_among(descendants())
+  for at, step in steps {
+    machine.play(step, edit workload, now: at + 2)
+    expect not workload.activity(0).loses_cpu
+  }
 }
