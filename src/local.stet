@@ -21,8 +21,6 @@ const most_open_files = 1024
 // Up to this many threads can be listed at every look.
 const small_crowd = 32
 
-const idle = Activity { cpu: 0, is_running: false }
-
 // A member's command, and everything that it has started.
 type Tree {
   child: exec.Child,
@@ -36,8 +34,9 @@ type Tree {
   has_brief_strays: Bool = false,  // One of them has ended.
   is_paused: Bool = false,
   crowd: Size = 0,
-  activity: Activity = idle,   // As of the latest listing.
-  runner: (Int, Int)? = none,  // The process and the thread that were last seen running.
+  listing: List<Process> = [],   // The latest.
+  has_lost_child: Bool = false,  // One has ended without being waited for.
+  runner: (Int, Int)? = none,    // The process and the thread that were last seen running.
 }
 
 pub type LocalWorkload { trees: List<Tree>, job_file: JobFile }
@@ -123,13 +122,40 @@ fn Tree.take_note_of(edit self, family: [Process]) {
     if process.running_thread is some(thread) { @runner = (process.id.pid, thread) }
   }
 
-  @activity = Activity {
-    cpu: family.sum(process => process.cpu),
-    is_running: family.any(process => process.running_thread is not none),
-    processes: family.size,
-    loses_cpu: family.any(
-      parent => parent.ignores_children and family.any(child => child.parent == parent.id.pid)
-    ),
+  if not @has_lost_child { @has_lost_child = has_lost_child(@listing, family) }
+  @listing = copy family
+}
+
+// /proc doesn't show that a parent has set SA_NOCLDWAIT. But a child that was waited for adds to
+// its parent's count of page faults, which was read before the child was listed.
+fn has_lost_child(earlier: [Process], now: [Process]) -> Bool {
+  still_listed = Set.of(now.map(process => process.id))
+  for child in earlier {
+    if child.has_ended or still_listed.has(child.id) { continue }
+    parent = earlier.first_where(process => process.id.pid == child.parent) else continue
+    if parent.ignores_children or procfs.find(child.id.pid)?.id == child.id { continue }
+
+    // The parent is read again, since it may have waited for the child during the listing.
+    since = procfs.find(parent.id.pid) else continue
+    if since.id == parent.id
+        and not since.has_ended
+        and since.children_faults == parent.children_faults {
+      return true
+    }
+  }
+
+  false
+}
+
+fn Tree.listed_activity(self) -> Activity {
+  Activity {
+    cpu: @listing.sum(process => process.cpu),
+    is_running: @listing.any(process => process.running_thread is not none),
+    processes: @listing.size,
+    loses_cpu: @has_lost_child
+      or @listing.any(
+        parent => parent.ignores_children and @listing.any(child => child.parent == parent.id.pid)
+      ),
   }
 }
 
@@ -138,10 +164,11 @@ fn Tree.look(edit self) -> Activity {
   if @crowd > small_crowd
       and @runner is some((pid, thread))
       and procfs.is_running(edit @files, pid, thread) {
-    return Activity { ..@activity, is_running: true }
+    return Activity { ..@listed_activity(), is_running: true }
   }
 
-  if @family() is none { idle } else { @activity }
+  if @family() is none { return Activity { cpu: 0, is_running: false } }
+  @listed_activity()
 }
 
 fn Tree.signal(self, kind: SignalKind) {

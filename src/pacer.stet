@@ -27,7 +27,7 @@ pub data Activity {
   is_running: Bool,  // Whether any of its threads is on a CPU or waiting for one.
   // How many processes `cpu` was added up from.
   processes: ProcessCount = 1,
-  // Nobody will wait for one of them, so its part of `cpu` is lost when it ends.
+  // One of them may end without being waited for, and its part of `cpu` is then lost.
   loses_cpu: Bool = false,
 }
 
