@@ -99,9 +99,15 @@ pub fn Roster.check<W: Workload>(edit self, edit workload: W) {
 
   var death: Death? = none, listed = Set<ProcessId>()
   for at, member in @members {
+    invariant every id in listed { was_listed(id) }
+    invariant if death is none and @excused.is_empty() { Traces.update never returned some(_) }
+
     found = residents(edit workload, at, member)
     if member.has_helpers { add_all(edit @helpers, found) } else { add_all(edit @required, found) }
     for id, resident in found {
+      invariant every known in listed { was_listed(known) }
+      invariant if death is none and @excused.is_empty() { Traces.update never returned some(_) }
+
       listed.add(id)
       name = resident.process.name
       match @traces.update(resident.process) {
@@ -115,6 +121,10 @@ pub fn Roster.check<W: Workload>(edit self, edit workload: W) {
 
   @check_helpers(workload, listed)
   for id, resident in @required {
+    invariant if death is none and @excused.is_empty() {
+      is_alive never returned false and Traces.update never returned some(_)
+    }
+
     if not listed.has(id) and not is_alive(workload, id) {
       death = :process_ended(resident.member, resident.process.name)
     }
@@ -128,6 +138,10 @@ pub fn Roster.check<W: Workload>(edit self, edit workload: W) {
 }
 
 fn Roster.check_helpers<W: Workload>(edit self, workload: W, listed: Set<ProcessId>) {
+  claim @members == old @members and identical(@required, old @required)
+  claim @excused.has_all(old @excused)
+  claim if succeeds and @excused.is_empty() { is_alive never returned false }
+
   // A helper is let go only once its member has been excused.
   claim if succeeds {
     every id, helper in old @helpers {
