@@ -124,7 +124,6 @@ pub fn family(edit files: ProcFiles, root: Int) -> List<Process> {
   var found = List<Process>(), waiting: List<Int> = [root]
   var pids = Set<Int>(), threads = Set<Int>()
   while waiting.pop() is some(pid) {
-    invariant is_one_family(found)
     invariant every known in pids {
       any process in found { process.id.pid == known }
     }

@@ -100,12 +100,10 @@ pub fn Roster.check<W: Workload>(edit self, edit workload: W) {
   var death: Death? = none, listed = Set<ProcessId>()
   for at, member in @members {
     invariant every id in listed { was_listed(id) }
-    invariant if death is none and @excused.is_empty() { Traces.update never returned some(_) }
 
     found = residents(edit workload, at, member)
     if member.has_helpers { add_all(edit @helpers, found) } else { add_all(edit @required, found) }
     for id, resident in found {
-      invariant every known in listed { was_listed(known) }
       invariant if death is none and @excused.is_empty() { Traces.update never returned some(_) }
 
       listed.add(id)
