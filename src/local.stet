@@ -231,7 +231,8 @@ fn Tree.survey(edit self) -> List<Process>? {
 
   shell = try @shell
   family = try @family()
-  live = family.filter(process => process.id.pid != shell.parent and not process.has_ended)
+  own = family.filter(process => process.id.pid != shell.parent)
+  live = own.filter(process => not process.has_ended)
 
   // A survey can miss a live process, and one that was forgotten during a pause would stay frozen.
   listed = Set.of(live.map(process => process.id))
@@ -249,7 +250,8 @@ fn Tree.survey(edit self) -> List<Process>? {
     signal_stray(process.id, if @is_paused { :stop } else { :cont })
   }
 
-  @crowd = max(@crowd, live.sum(process => process.threads))
+  // Even a process that has ended has to be listed, until it's waited for.
+  @crowd = max(@crowd, own.sum(process => process.threads))
   live
 }
 

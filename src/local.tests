@@ -627,6 +627,7 @@ test "a member's crowd is the most threads that its processes have had together"
   count: CrowdSize,
 ) {
   var (machine, workload) = start_among(idle_children(count))
+  for (pid, _) in idle_children(count) { machine.tasks[pid].is_zombie = pid % 2 == 0 }
   for threads in [300, 1] {
     machine.tasks[shell].threads = threads
     machine.publish()
