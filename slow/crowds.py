@@ -27,7 +27,7 @@ def expect_true_gains(options="", **commands):
 
 assert "Caution" not in expect_true_gains(**ring())
 for name in "ab":
-    for crowd in ["children 200", "threads 200", "children 100"]:
+    for crowd in ["children 200", "threads 200", "children 100", "sessions 200"]:
         expect_true_gains(**ring(**{name: crowd}))
 
 expect_true_gains("--helpers a", a=FORKING_STAGE, b=ring()["b"])

@@ -105,6 +105,7 @@ fn run_trial(options: Options, members: [Member], treatment: Treatment) -> Outco
       and after LocalWorkload.progress returned _ { Roster.check returned _ }
   }
 
+  // What the roster let pass is reported with the measurement.
   claim if succeeds and result is :kept(measured) {
     last Roster.check(checked, _) returned _ and measured.excused == checked.excused
   }

@@ -69,6 +69,7 @@ pub fn Roster.begin<W: Workload>(edit workload: W, members: [Member]) -> Roster 
 
 pub fn Roster.end_warm_up<W: Workload>(edit self, workload: W) {
   claim @members == old @members and has_all(@required, old @required)
+  claim @excused == old @excused
   claim if succeeds {
     every id, _ in old @on_probation { @required.has(id) or is_alive(_, id) returned false }
   }
