@@ -1,12 +1,7 @@
 # Notes
 
 ## Open questions about the spec
-- **What is "the variation of the control runs"?** It's taken as their whole range, from the slowest
-  to the fastest. A gain is clear only if it's larger than that.
-- **Should a death before the first job count?** It doesn't, since setup steps end then too. So if one
-  of a command's workers always crashes as it starts, the rest are measured without a warning.
-- **Who starts the workload?** The tool does, afresh for each trial, so that one trial's backlog
-  can't inflate the next. It doesn't attach to processes that are already running.
+None.
 
 ## Rules that must always hold
 1. The time taken off the clock is the time that was measured with a partner paused, and pauses that
@@ -29,17 +24,20 @@
 - A process's running time includes its threads and descendants. It's the smaller of their CPU time
   and the time that any of them was seen to run, so threads that run side by side count once.
   CPU time that /proc may have rounded away or dropped is taken to have been used.
-- Partners with many threads are slow to wake, so they get fewer and longer pauses, mostly as a burst starts.
+- Partners with more than 33 threads between them are slow to wake, so they get fewer and longer pauses,
+  mostly as a burst starts.
 - A crowd gets its caution if it was listed in any kept trial, even a control run. Such a trial doesn't
   count toward a caution about bursts.
 - A round has two control runs, a placebo and each speedup of each process, in a random order.
+- The tool starts the workload itself, and doesn't attach to processes that are already running.
 - A trial waits for the first job, warms up with its pauses on, and then counts from one completed
   job to the first that's completed after `--trial` has passed.
 - Rates are medians. A prediction needs three kept control runs and two kept trials. Discarded trials
   aren't run again.
-- A command may never end during a trial. Its other processes may end before the first job. With
-  `--helpers` they may end later too, unless they have lasted through the whole warm-up. So with
-  `--warm-up 0s`, a helper that's alive at the first job may not end.
+- The variation of the control runs is their whole range. A gain is clear only if it's larger.
+- A command may never end during a trial. Its other processes may end before the first job, even by a
+  crash. With `--helpers` they may end later too, unless they have lasted through the whole warm-up. So
+  with `--warm-up 0s`, a helper that's alive at the first job may not end.
 - A process that loads a program by exec has restarted. A wrapper such as `env` is let off: it's a
   program that was listed at most once, and whose successor has another name. With `--helpers`, an exec
   counts only after the warm-up.
