@@ -7,7 +7,7 @@ from xml.etree import ElementTree
 
 from harness import fresh_folder, stage, whatif
 
-OPTIONS = "--job-log jobs --only steady -s 50 --rounds 2 --warm-up 300ms --trial 300ms --svg gains.svg"
+OPTIONS = "--job-log jobs --only steady -s 50 --rounds 2 --warm-up 1s --trial 300ms --svg gains.svg"
 CAUTION = r"Caution: processes of (\w+) ended during kept trials, and --helpers may have hidden a restart\."
 
 WORKER = shlex.join([sys.executable, "-S", "-c", "import time; time.sleep(0.05); exit(1)"])
