@@ -5,7 +5,7 @@ None.
 
 ## Rules that must always hold
 1. The time taken off the clock is the time that was measured with a partner paused, and pauses that
-   overlap count once.
+   overlap count once. The partners are the processes that aren't imagined to be faster.
 2. Partners are paused in proportion to the chosen process's running time. The chosen process isn't
    paused in its own trial, and nothing is paused in a control run.
 3. A trial in which a process died or restarted has no part in any prediction. For a command that's
@@ -18,6 +18,10 @@ None.
    any prediction.
 7. If `--helpers` let the end of a process pass in a kept trial, and the tool noticed that end, the
    chart says so.
+8. Savings never add up: when planned processes run side by side, the clock loses only the largest
+   saving's share of that time.
+9. A planned process is paused only while one with a larger saving runs. Those with the plan's largest
+   saving are never paused.
 
 ## Other rules
 - A speedup of 30% means 30% less running time. It can be from 1 to 99.
@@ -25,10 +29,21 @@ None.
   and the time that any of them was seen to run, so threads that run side by side count once.
   CPU time that /proc may have rounded away or dropped is taken to have been used.
 - Partners with more than 33 threads between them are slow to wake, so they get fewer and longer pauses,
-  mostly as a burst starts.
+  mostly as a burst starts. With at most 33, the pauses fall at most a millisecond behind. A planned
+  process that has to be paused goes by its own threads in the same way.
 - A crowd gets its caution if it was listed in any kept trial, even a control run. Such a trial doesn't
   count toward a caution about bursts.
-- A round has two control runs, a placebo and each speedup of each process, in a random order.
+- A round has two control runs, a placebo, each single row and each plan, once each and in a random order.
+- A plan is `NAME=PERCENT` parts joined by commas, with percentages from 1 to 99 in plain digits. It names
+  at least two processes, each once, and not all of them. Plans with the same parts count once, in the
+  place of the first, and parts are shown in `--run` order.
+- Each part of a plan has a single row too. With neither `--only` nor `-s`, there are no others.
+- While a process that saves L% runs, a planned one that saves less, S%, is paused for (L - S) / (100 - S)
+  of the time. That holds it to its own saving, and isn't taken off the clock.
+- A plan is judged, discarded and cautioned as any row is, but doesn't count toward a caution about bursts.
+- Single rows come in `--run` order and then by percentage, and plans follow in the order given.
+- "Largest gain" and "No process showed a clear gain." speak of single rows. "Best plan", which is the first
+  on a tie, and "No plan showed a clear gain." come next. A line is left out if none of its rows has a prediction.
 - The tool starts the workload itself, and doesn't attach to processes that are already running.
 - A trial waits for the first job, warms up with its pauses on, and then counts from one completed
   job to the first that's completed after `--trial` has passed.
@@ -50,7 +65,7 @@ None.
 - A trial is also discarded if the count goes back, the log is cut or replaced, any job takes longer
   than `--patience` to come (pauses included), or the tool itself is held up for over half a second.
 - If the first three trials are all discarded, the tool gives up.
-- If no prediction has enough trials, the chart says "Too few trials were kept to predict anything."
+- If no row has enough trials, the chart says "Too few trials were kept to predict anything."
   That's still a chart, so the exit code is 0.
 - A clear drop in the rate is shown as a negative gain.
 - The placebo gets a caution if its change is clear and at least 5%. It doesn't alter any prediction.
