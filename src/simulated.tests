@@ -33,7 +33,8 @@ pub data Simulated {
   unreported_jobs: Int = 0,
   // How long at least one stage has really been paused.
   paused_ms: Int = 0,
-  paused_ms_by_job: List<Int> = [],  // What that was when each job was reported.
+  paused_ms_by_job: List<Int> = [],   // What that was when each job was reported.
+  paused_ms_by_age: List<Int> = [0],  // And after each millisecond, apart from stalls.
   look_lag: Duration = 0s,
   survey_lag: Duration = 0s,  // How old a survey's answer is when it arrives.
   pause_lag: SignalLag = SignalLag {},
@@ -62,6 +63,7 @@ fn Simulated.catch_up(edit self) {
     @age_ms += 1
     if @stalls_at_ms is some(time) and 0 <= @age_ms - time < @stall_ms { continue }
     if @stages.any(stage => stage.is_paused) { @paused_ms += 1 }
+    @paused_ms_by_age.push(@paused_ms)
 
     is_working =
       @stages.map(stage => stage.queue > 0 and not stage.is_paused and @age_ms > stage.wakes_at_ms)

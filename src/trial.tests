@@ -321,3 +321,21 @@ test "whatever the crowd, a gain is within a fifth of the truth or the crowd get
     expect (gain / true_gain - 1).abs() < 0.2
   }
 }
+
+type FewThreads = Size where 1 <= it <= 32
+
+test "with at most 33 threads between the partners, the pauses stay within a millisecond" (
+  drawn: FewThreads,
+) {
+  var workload = Simulated.new([1, 20, 1], 1000)
+  workload.stages[0].threads = drawn
+  workload.stages[1].threads = each(1, 250)  // The chosen process's own crowd doesn't matter.
+  workload.stages[2].threads = each(1, 33 - drawn)
+  speedup = each(10, 50, 90)
+  _ = run(edit workload, :speed_up(1, speedup))
+
+  // The chosen process never rests. Its first job is seen at 40 ms, and then the pacing begins.
+  for at, paused_ms in workload.paused_ms_by_age[40..] {
+    expect at * speedup / 100 - paused_ms <= 1
+  }
+}
