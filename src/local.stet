@@ -6,9 +6,9 @@ import system
 import tasks
 import unix { ProcessControl, SignalKind }
 import ./jobs { JobFile, Progress }
-import ./pacer { Activity }
 import ./proc_files { ProcFiles }
 import ./procfs { Process, ProcessId }
+import ./stopwatch { Activity }
 import ./workload { Member, Workload }
 
 // How long a process gets to exit after SIGTERM.

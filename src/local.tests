@@ -3,8 +3,8 @@ import exec { FakeChildren, FakeExec, FakeStreams, Script, Scripts }
 import sim
 import system { FakeDisk }
 import unix { Children, FakeProcess }
-import ./pacer { Pacer }
 import ./roster { Death, Roster }
+import ./stopwatch { Stopwatch }
 
 with Fs, Disk, FileInfo, FileControl = FakeDisk.new()
 with Exec, Scripts = FakeExec.new(), Net = FakeStreams.new(), Children = FakeChildren.new()
@@ -441,14 +441,14 @@ type Reaping = waits | ignores_sigchld | sets_nocldwait
 fn running_ms_in(turns: [Turn], reaping: Reaping) -> Int {
   var (machine, workload) = start_among([])
   machine.tasks[shell].ignores_children = reaping is :ignores_sigchld
-  var pacer = Pacer.new(50, workload.activity(0).cpu)
+  var watch = Stopwatch.new(workload.activity(0).cpu)
   for at, turn in turns {
     edit task =
       machine.tasks.get_or_insert(turn.pid, Task { parent: shell, group: shell, start_time: at })
     task.cpu_ms += turn.ms
     task.is_running = true
     machine.publish()
-    pacer.observe(1000 * turn.ms, workload.activity(0))
+    watch.observe(1000 * turn.ms, workload.activity(0))
 
     machine.tasks[turn.pid].is_running = false
     if turn.ends and machine.tasks.swap_remove(turn.pid) is some(ended) and reaping is :waits {
@@ -457,7 +457,7 @@ fn running_ms_in(turns: [Turn], reaping: Reaping) -> Int {
     }
   }
 
-  pacer.running_time() / 1000
+  watch.running_time() / 1000
 }
 
 test "the work of children that nobody waits for is running time" {

@@ -2,8 +2,8 @@
 // each stage has a CPU of its own, and a new job enters when one is completed.
 import clock { Timer }
 import ./jobs { Progress }
-import ./pacer { Activity }
 import ./procfs { Process, ProcessId }
+import ./stopwatch { Activity }
 import ./workload { Member, Workload }
 
 pub data Stage {

@@ -1,8 +1,9 @@
 // Measures a running workload once, with or without pauses.
 import clock { Timer }
-import ./pacer { Activity, Pacer, Speedup }
+import ./pacer { Pacer, Speedup }
 import ./pauses { Micros, Span }
 import ./roster { Death, Roster }
+import ./stopwatch { Activity }
 import ./workload { Member, Workload }
 
 const look_interval = 100us
@@ -211,8 +212,8 @@ fn Trial.run_to_next_job<W: Workload>(edit self, edit workload: W) {
 fn Trial.look<W: Workload>(edit self, edit workload: W) {
   // The pacer is given each stretch of time once, and all the partners then do as it says.
   claim if succeeds {
-    @pacer.looks.size == old @pacer.looks.size + 1
-      and @pacer.looks.last()?.elapsed == @now - old @now
+    @pacer.watch.looks.size == old @pacer.watch.looks.size + 1
+      and @pacer.watch.looks.last()?.elapsed == @now - old @now
   }
 
   claim if succeeds {

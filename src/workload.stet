@@ -1,8 +1,8 @@
 // What a trial needs from a running workload.
 import io
 import ./jobs { NotACount, Progress }
-import ./pacer { Activity }
 import ./procfs { Process, ProcessId }
+import ./stopwatch { Activity }
 
 // One of the cooperating processes, together with whatever it starts.
 pub data Member {
