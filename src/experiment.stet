@@ -83,14 +83,19 @@ fn run_trial(options: Options, members: [Member], treatment: Treatment) -> Outco
     if treatment is :speed_up(chosen, _) { member == chosen }
   }
 
-  claim before Pacer.new(share, cpu) {
+  claim before Pacer.new(shares, cpus, own) {
     if treatment is :speed_up(_, speedup) {
-      share == speedup and last LocalWorkload.activity returned seen and seen.cpu == cpu
+      shares == [speedup]
+        and own == 0
+        and last LocalWorkload.activity returned seen
+        and cpus == [seen.cpu]
     }
   }
 
   claim before Pacer.observe(_, _, seen) {
-    if treatment is :speed_up(_, _) { last LocalWorkload.activity returned seen }
+    if treatment is :speed_up(_, _) {
+      last LocalWorkload.activity returned activity and seen == [activity]
+    }
   }
 
   // Nobody is paused unless the pacer has just said so.

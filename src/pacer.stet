@@ -1,8 +1,13 @@
-// Decides, from one look at the chosen process to the next, whether its partners should be paused.
+// Decides, from one look at the chosen processes to the next, whether others should be paused.
 //
 // To imitate a process that needs 30% less time, its partners stand still for 30% of the time that
 // it runs. That has to happen while it runs: a pause while it's idle only freezes the whole
 // workload, and subtracting that pause predicts nothing.
+//
+// While several chosen processes run, the largest speedup sets the pace. If that's 75%, the clock
+// goes at a quarter of its speed, so any process that runs freely seems four times as fast. One
+// that should save only 25% needs 75 ms on that clock for 100 ms of work, which is 300 ms of real
+// time. So it stands still for (75 - 25) / (100 - 25) of the time. A partner's own speedup is 0%.
 import ./pauses { Micros }
 import ./stopwatch { Activity, Look, Stopwatch }
 
@@ -16,73 +21,129 @@ const shortest_pause: Micros = 1000
 // What's owed is then mostly paid as a burst starts, where a late end to the pause does no harm.
 const wait_per_thread = 30
 
-spec fn longest_look(looks: [Look]) -> Int {
-  last = looks.last() else return 0
-  max(longest_look(looks[..looks.size - 1]), last.elapsed)
+// A look at each of the chosen processes, and the time since the one before.
+pub data Sweep { elapsed: Micros, seen: List<Activity> }
+
+// The first few of the chosen processes, timed as if they were one, and the percentage that they
+// all save beyond the rest. With speedups of 75% and 25%, that's 50% for the first and 25% for
+// both.
+pub data Layer { step: Speedup, watch: Stopwatch }
+
+fn is_largest_first(speedups: [Speedup]) -> Bool {
+  every at in 1..speedups.size { speedups[at - 1] >= speedups[at] }
+}
+
+spec fn longest_sweep(sweeps: [Sweep]) -> Int {
+  last = sweeps.last() else return 0
+  max(longest_sweep(sweeps[..sweeps.size - 1]), last.elapsed)
+}
+
+// A hundred times the running time that's imagined to be saved.
+spec fn saved_in(layers: [Layer]) -> Int {
+  layers.sum(
+    layer => layer.step * stopwatch.running_time_in(layer.watch.first_cpu, layer.watch.looks)
+  )
 }
 
 pub type Pacer {
-  pub readonly speedup: Speedup,
+  pub readonly speedups: List<Speedup>,  // Those of the chosen processes, with the largest first.
+  pub readonly own: Speedup,             // That of the processes that this pacer pauses.
+  pub readonly layers: List<Layer>,
   pub readonly is_pausing: Bool = false,
   pub readonly paused: Size = 0,
-  paused_while_idle: Size = 0,  // The part of `paused` that ended with the chosen process idle.
-  // Stays on while the process is idle, so that an unfinished pause goes on at the start of its
+  paused_while_idle: Size = 0,  // The part of `paused` that ended with the faster ones idle.
+  // Stays on while they're idle, so that an unfinished pause goes on at the start of the
   // next burst. Otherwise pauses drift to the ends of bursts, where they're most often wasted.
   is_repaying: Bool = false,
-  pub readonly watch: Stopwatch,
+  pub readonly sweeps: ProofOnly<List<Sweep>> = proof_only([]),
 }
+  claim @layers.size == @speedups.size and every at, layer in @layers {
+    layer.step == max(@speedups[at], @own) - max(@speedups.get(at + 1) else 0, @own)
+  }
+
   // A pause starts or goes on only if the share isn't used up.
-  claim if @is_pausing { 100 * @paused < @speedup * @watch.running_time() }
+  claim if @is_pausing { (100 - @own) * @paused < saved_in(@layers) }
 
-  // So however the process behaves, the pauses never exceed their share by more than one look.
-  claim 100 * (@paused - longest_look(@watch.looks)) <= @speedup * @watch.running_time()
+  // So however the processes behave, the pauses never exceed their share by more than one look.
+  claim (100 - @own) * (@paused - longest_sweep(@sweeps)) <= saved_in(@layers)
 
-pub fn Pacer.new(speedup: Speedup, cpu: Micros) -> Pacer {
-  claim result.speedup == speedup and result.watch.first_cpu == cpu
-  claim result.watch.looks.is_empty() and result.paused == 0 and not result.is_pausing
+// `cpus` has the CPU time that each of the chosen processes has used so far.
+pub fn Pacer.new(speedups: [Speedup], cpus: [Micros], own: Speedup = 0) -> Pacer {
+  require cpus.size == speedups.size and is_largest_first(speedups)
+  claim result.speedups == speedups and result.own == own
+  claim result.sweeps.is_empty() and result.paused == 0 and not result.is_pausing
+  claim every at, layer in result.layers {
+    layer.watch.first_cpu == cpus[..=at].sum() and layer.watch.looks.is_empty()
+  }
 
-  Pacer { speedup, watch: Stopwatch.new(cpu) }
+  layers = List.filled_by(speedups.size, at => {
+    next = if at + 1 < speedups.size { speedups[at + 1] } else { 0 }
+    Layer { step: max(speedups[at], own) - max(next, own), watch: Stopwatch.new(cpus[..=at].sum()) }
+  })
+
+  Pacer { speedups: copy speedups, own, layers }
 }
 
-// Takes in a look at the chosen process, `elapsed` after the last one, and sets `is_pausing`.
-// `crowd` is the number of threads in the partners, and `signaling` is the part of `elapsed` that
-// it took to start a pause.
+// Takes in a look at each chosen process, `elapsed` after the last ones, and sets `is_pausing`.
+// `crowd` is the number of threads that a pause stops, and `signaling` is the part of `elapsed`
+// that it took to start one.
 pub fn Pacer.observe(
   edit self,
   elapsed: Micros,
-  activity: Activity,
+  seen: [Activity],
   crowd: Size = 0,
   signaling: Micros = 0,
 ) {
-  require signaling <= elapsed
-  claim @speedup == old @speedup and @watch.first_cpu == old @watch.first_cpu
-  claim @watch.looks == old @watch.looks + [Look { elapsed, activity }]
+  require signaling <= elapsed and seen.size == @speedups.size
+  claim @speedups == old @speedups and @own == old @own
+  claim @sweeps == old @sweeps + [Sweep { elapsed, seen: copy seen }]
   claim @paused == old @paused + (if old @is_pausing { elapsed - signaling } else { 0 })
-
-  // A pause starts or goes on only while the process runs.
-  claim if @is_pausing { activity.is_running and @speedup > 0 }
-
-  // While it runs, the pauses don't fall more than a millisecond behind, or 30 us for each thread.
-  claim if activity.is_running and not @is_pausing {
-    100 * (@paused + max(1000, 30 * crowd)) > @speedup * @watch.running_time()
+  claim every at, layer in @layers {
+    before = (old @layers)[at].watch
+    layer.watch.first_cpu == before.first_cpu
+      and layer.watch.looks
+        == before.looks + [Look { elapsed, activity: stopwatch.together(seen[..=at]) }]
   }
+
+  // A pause starts or goes on only while a process with a larger speedup runs.
+  claim if @is_pausing {
+    any at, activity in seen { activity.is_running and @speedups[at] > @own }
+  }
+
+  // While one runs, the pauses don't fall more than a millisecond behind, or 30 us for each thread.
+  claim every at, activity in seen {
+    if activity.is_running and @speedups[at] > @own and not @is_pausing {
+      (100 - @own) * (@paused + max(1000, 30 * crowd)) > saved_in(@layers)
+    }
+  }
+
+  @sweeps = proof_only(@sweeps + [Sweep { elapsed, seen: copy seen }])
+  is_outrun = @is_outrun(seen)
 
   was_pausing = replace(edit @is_pausing, false)
   if was_pausing {
     @paused += elapsed - signaling
-    if not activity.is_running { @paused_while_idle += elapsed - signaling }
+    if not is_outrun { @paused_while_idle += elapsed - signaling }
   }
 
-  @watch.observe(elapsed, activity)
-  owed = @watch.running_time() * @speedup / 100 - @paused
-  overdue = if activity.is_running {
-    max(shortest_pause, wait_per_thread * crowd)
-  } else {
-    shortest_pause
+  for at, edit layer in @layers {
+    layer.watch.observe(elapsed, stopwatch.together(seen[..=at]))
   }
 
+  saved = @layers.sum(layer => layer.step * layer.watch.running_time())
+  owed = saved / (100 - @own) - @paused
+  overdue = if is_outrun { max(shortest_pause, wait_per_thread * crowd) } else { shortest_pause }
   @is_repaying = if @is_repaying { owed > 0 } else { owed >= overdue }
-  @is_pausing = activity.is_running and @is_repaying
+  @is_pausing = is_outrun and @is_repaying
+}
+
+// Returns true if a process with a larger speedup is running.
+fn Pacer.is_outrun(self, seen: [Activity]) -> Bool {
+  for at, activity in seen {
+    if activity.is_running and @speedups[at] > @own { return true }
+  }
+
+  false
 }
 
 // Returns true if over a fifth of the pausing came too late, because the process runs in bursts

@@ -17,6 +17,16 @@ pub data Activity {
   loses_cpu: Bool = false,
 }
 
+// Takes looks at several processes for one look at them all, as if they were one's threads.
+pub fn together(seen: [Activity]) -> Activity {
+  Activity {
+    cpu: seen.sum(activity => activity.cpu),
+    is_running: seen.any(activity => activity.is_running),
+    processes: seen.sum(activity => activity.processes),
+    loses_cpu: seen.any(activity => activity.is_running and activity.loses_cpu),
+  }
+}
+
 // What a look saw, and the time since the one before it.
 pub data Look { elapsed: Micros, activity: Activity }
 

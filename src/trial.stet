@@ -134,7 +134,7 @@ fn run_trial<W: Workload>(
   var trial = Trial {
     watched,
     partners: partners_of(treatment, members.size),
-    pacer: Pacer.new(speedup, activity_of(edit workload, watched).cpu),
+    pacer: Pacer.new([speedup], [activity_of(edit workload, watched).cpu]),
     roster: Roster.begin(edit workload, members),
     roster_checked: start,
     patience: timing.patience,
@@ -212,8 +212,8 @@ fn Trial.run_to_next_job<W: Workload>(edit self, edit workload: W) {
 fn Trial.look<W: Workload>(edit self, edit workload: W) {
   // The pacer is given each stretch of time once, and all the partners then do as it says.
   claim if succeeds {
-    @pacer.watch.looks.size == old @pacer.watch.looks.size + 1
-      and @pacer.watch.looks.last()?.elapsed == @now - old @now
+    @pacer.sweeps.size == old @pacer.sweeps.size + 1
+      and @pacer.sweeps.last()?.elapsed == @now - old @now
   }
 
   claim if succeeds {
@@ -236,7 +236,7 @@ fn Trial.look<W: Workload>(edit self, edit workload: W) {
 
   crowd = min(@partners.sum(partner => workload.crowd(partner)), largest_crowd)
   signaling = replace(edit @signaling, 0)
-  @pacer.observe(@now - before, activity_of(edit workload, @watched), crowd, signaling)
+  @pacer.observe(@now - before, [activity_of(edit workload, @watched)], crowd, signaling)
   if @pacer.is_pausing { @pause_partners(edit workload) } else { @resume_partners(edit workload) }
 }
 
