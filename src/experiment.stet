@@ -75,7 +75,7 @@ fn is_broken(records: [Record]) -> Bool {
 fn run_trial(options: Options, members: [Member], treatment: Treatment) -> Outcome {
   // Nobody is paused in a control run, and the chosen process never is.
   claim before LocalWorkload.pause(_, member) {
-    treatment is :placebo or (treatment is :speed_up(chosen, _) and member != chosen)
+    treatment is :placebo | :plan(_) or (treatment is :speed_up(chosen, _) and member != chosen)
   }
 
   // A speedup is paced by looks at the chosen process, and at the share that was asked for.
@@ -142,6 +142,7 @@ fn title(treatment: Treatment, members: [Member]) -> Text {
     :control => "control"
     :placebo => "placebo"
     :speed_up(member, speedup) => "{members[member].name} in {speedup}% less time"
+    :plan(plan) => plan.title()
   }
 }
 

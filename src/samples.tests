@@ -1,5 +1,7 @@
 // Made-up trials, for the tests of what's concluded and shown.
 import ./analysis { Analysis }
+import ./pacer { Speedup }
+import ./plans { Part, Plan }
 import ./trial { Measurement, Record, Treatment }
 
 // A trial that took two seconds, of which one was paused.
@@ -14,6 +16,17 @@ pub fn discarded(treatment: Treatment) -> Record {
 
 pub fn all_kept(treatment: Treatment, jobs_per_second: [Size]) -> List<Record> {
   jobs_per_second.map(jobs => kept(treatment, jobs))
+}
+
+// Takes a speedup for each of load, api, db and cache, where 0 leaves that process out.
+pub fn plan_of(speedups: [Speedup]) -> Plan {
+  names: List<Text> = ["load", "api", "db", "cache"]
+  var parts = List<Part>()
+  for member, speedup in speedups {
+    if speedup > 0 { parts.push(Part { member, process: names[member], speedup }) }
+  }
+
+  Plan { parts }
 }
 
 // The worker is the bottleneck, the api gains nothing, and one of its trials was discarded.

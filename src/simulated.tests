@@ -35,6 +35,8 @@ pub data Simulated {
   paused_ms: Int = 0,
   paused_ms_by_job: List<Int> = [],   // What that was when each job was reported.
   paused_ms_by_age: List<Int> = [0],  // And after each millisecond, apart from stalls.
+  keeps_history: Bool = false,
+  history: List<List<Stage>> = [],  // The stages as each millisecond began.
   look_lag: Duration = 0s,
   survey_lag: Duration = 0s,  // How old a survey's answer is when it arrives.
   pause_lag: SignalLag = SignalLag {},
@@ -64,6 +66,7 @@ fn Simulated.catch_up(edit self) {
     if @stalls_at_ms is some(time) and 0 <= @age_ms - time < @stall_ms { continue }
     if @stages.any(stage => stage.is_paused) { @paused_ms += 1 }
     @paused_ms_by_age.push(@paused_ms)
+    if @keeps_history { @history.push(@stages) }
 
     is_working =
       @stages.map(stage => stage.queue > 0 and not stage.is_paused and @age_ms > stage.wakes_at_ms)
@@ -90,8 +93,13 @@ fn Simulated.work(edit self, at: Int) {
 pub Simulated is Workload {
   fn activity(edit self, member: Size) -> Activity {
     if @look_lag > 0s { _ = Timer.sleep(@look_lag) }
+
+    // /proc shows a paused process as stopped, even if it has work to do.
     stage = @stages[member]
-    Activity { cpu: stage.worked_ms / 10 * 10_000, is_running: stage.queue > 0 }
+    Activity {
+      cpu: stage.worked_ms / 10 * 10_000,
+      is_running: stage.queue > 0 and not stage.is_paused,
+    }
   }
 
   fn pause(edit self, member: Size) {

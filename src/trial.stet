@@ -2,6 +2,7 @@
 import clock { Timer }
 import ./pacer { Pacer, Speedup }
 import ./pauses { Micros, Span }
+import ./plans { Plan }
 import ./roster { Death, Roster }
 import ./stopwatch { Activity }
 import ./workload { Member, Workload }
@@ -18,6 +19,7 @@ const largest_crowd = 250
 pub type Treatment =
   | control
   | speed_up(member: Size, speedup: Speedup)
+  | plan(Plan)
   // Pauses every member, for half of the time. That imitates no speedup, so any change that it
   // shows is the method's own error on this workload.
   | placebo
@@ -63,31 +65,41 @@ pub data Record { treatment: Treatment, outcome: Outcome }
 
 pub data Interrupted {}
 
-type Trial {
-  watched: Size?,
-  partners: List<Size>,
+// Members that are paused together.
+type Group {
+  members: List<Size>,
   pacer: Pacer,
-  roster: Roster,
-  roster_checked: Micros,
-  patience: Duration,
-  // When each of `partners` was paused. It's empty while they run.
+  // When each of `members` was paused. It's empty while they run.
   paused_at: List<Micros> = [],
   signaling: Micros = 0,  // How long the latest look took to start a pause.
   pauses: List<Span> = [],
+}
+
+type Trial {
+  watched: List<Size?>,
+  partners: Group,
+  // Each planned member that saves less than another. Its pauses only keep it from seeming faster
+  // than planned, so they aren't taken off the clock.
+  held_back: List<Group>,
+  roster: Roster,
+  roster_checked: Micros,
+  patience: Duration,
   // As of the latest look.
   now: Micros,
   jobs: Size = 0,
   latest_job: Micros,
 }
 
-table is_paused_in(treatment: Treatment, member: Size) -> Bool {
+table is_partner_in(treatment: Treatment, member: Size) -> Bool {
   :control             | _ => false
   :speed_up(chosen, _) | _ => member != chosen
+  :plan(plan)          | _ => not plan.includes(member)
   :placebo             | _ => true
 }
 
 fn partners_of(treatment: Treatment, member_count: Size) -> List<Size> {
-  // A control run pauses nobody, and a speedup pauses all but the chosen process.
+  // A control run pauses nobody, and a speedup pauses all but the chosen process. A plan's partners
+  // are all that it doesn't name.
   claim if treatment is :control { result.is_empty() }
   claim if treatment is :speed_up(chosen, _) {
     every member: Size {
@@ -95,12 +107,30 @@ fn partners_of(treatment: Treatment, member_count: Size) -> List<Size> {
     }
   }
 
+  claim if treatment is :plan(plan) {
+    every member: Size {
+      result.has(member) == (not plan.includes(member) and member < member_count)
+    }
+  }
+
   var partners = List<Size>()
   for member in 0..member_count {
-    if is_paused_in(treatment, member) { partners.push(member) }
+    if is_partner_in(treatment, member) { partners.push(member) }
   }
 
   partners
+}
+
+// Returns the members whose running time sets the pace, with the largest speedup first.
+fn pacesetters_of(treatment: Treatment) -> List<(Size?, Speedup)> {
+  match treatment {
+    // A control run is watched too, so that it bears the cost of being looked at.
+    :control => [(0, 0)]
+    :placebo => [(none, 50)]
+    :speed_up(member, speedup) => [(member, speedup)]
+    :plan(plan) =>
+      plan.parts.sorted_by(part => -part.speedup).map(part => (some(part.member), part.speedup))
+  }
 }
 
 // Takes a workload that has just been started. It may be left paused, so stop it afterward.
@@ -123,18 +153,26 @@ fn run_trial<W: Workload>(
 ) -> Measurement {
   wait_for_first_job(edit workload, members, timing.patience)
 
-  // A control run is watched too, so that it bears the cost of being looked at.
-  (watched, speedup): (Size?, Speedup) = match treatment {
-    :control => (0, 0)
-    :placebo => (none, 50)
-    :speed_up(member, percent) => (member, percent)
-  }
+  pacesetters = pacesetters_of(treatment)
+  watched = pacesetters.map(((member, _)) => member)
+  speedups = pacesetters.map(((_, speedup)) => speedup)
 
   start = Clock.monotonic_micros()
+  cpus = activities_of(edit workload, watched).map(activity => activity.cpu)
+  var held_back = List<Group>()
+  for pacesetter in pacesetters {
+    if pacesetter is (some(member), own) and own < speedups[0] {
+      held_back.push(Group { members: [member], pacer: Pacer.new(speedups, cpus, own) })
+    }
+  }
+
   var trial = Trial {
     watched,
-    partners: partners_of(treatment, members.size),
-    pacer: Pacer.new([speedup], [activity_of(edit workload, watched).cpu]),
+    partners: Group {
+      members: partners_of(treatment, members.size),
+      pacer: Pacer.new(speedups, cpus),
+    },
+    held_back,
     roster: Roster.begin(edit workload, members),
     roster_checked: start,
     patience: timing.patience,
@@ -151,11 +189,12 @@ fn run_trial<W: Workload>(
   (from, earlier_jobs) = (trial.now, trial.jobs)
   trial.run_for(edit workload, timing.length)
   trial.run_to_next_job(edit workload)
-  trial.resume_partners(edit workload)
+  trial.partners.resume(edit workload)
+  for edit group in trial.held_back { group.resume(edit workload) }
   trial.roster.check(edit workload)
 
   elapsed = trial.now - from
-  delay = pauses.delay_within(trial.pauses, Span { from, to: trial.now })
+  delay = pauses.delay_within(trial.partners.pauses, Span { from, to: trial.now })
   if delay == elapsed { fail Discard.always_paused }
 
   crowded = crowded_members(workload, members)
@@ -164,7 +203,7 @@ fn run_trial<W: Workload>(
     elapsed,
     delay,
     // Beside such a crowd, even long bursts are missed.
-    missed_bursts: crowded.is_empty() and trial.pacer.has_missed_bursts(),
+    missed_bursts: crowded.is_empty() and trial.partners.pacer.has_missed_bursts(),
     crowded,
     excused: trial.roster.excused,
   }
@@ -177,6 +216,10 @@ fn crowded_members<W: Workload>(workload: W, members: [Member]) -> Set<Text> {
   }
 
   crowded
+}
+
+fn activities_of<W: Workload>(edit workload: W, watched: [Size?]) -> List<Activity> {
+  watched.map(member => activity_of(edit workload, member))
 }
 
 // A placebo watches no member, and is paced as if by one that never stops running.
@@ -212,12 +255,12 @@ fn Trial.run_to_next_job<W: Workload>(edit self, edit workload: W) {
 fn Trial.look<W: Workload>(edit self, edit workload: W) {
   // The pacer is given each stretch of time once, and all the partners then do as it says.
   claim if succeeds {
-    @pacer.sweeps.size == old @pacer.sweeps.size + 1
-      and @pacer.sweeps.last()?.elapsed == @now - old @now
+    @partners.pacer.sweeps.size == old @partners.pacer.sweeps.size + 1
+      and @partners.pacer.sweeps.last()?.elapsed == @now - old @now
   }
 
   claim if succeeds {
-    @paused_at.size == if @pacer.is_pausing { @partners.size } else { 0 }
+    @partners.paused_at.size == if @partners.pacer.is_pausing { @partners.members.size } else { 0 }
   }
 
   wait_for(look_interval)
@@ -234,28 +277,34 @@ fn Trial.look<W: Workload>(edit self, edit workload: W) {
   if jobs > 0 { @latest_job = @now }
   if @now - @latest_job >= @patience.micros() { fail Discard.no_jobs }
 
-  crowd = min(@partners.sum(partner => workload.crowd(partner)), largest_crowd)
+  seen = activities_of(edit workload, @watched)
+  @partners.follow(edit workload, @now - before, seen)
+  for edit group in @held_back { group.follow(edit workload, @now - before, seen) }
+}
+
+fn Group.follow<W: Workload>(edit self, edit workload: W, elapsed: Micros, seen: [Activity]) {
+  crowd = min(@members.sum(member => workload.crowd(member)), largest_crowd)
   signaling = replace(edit @signaling, 0)
-  @pacer.observe(@now - before, [activity_of(edit workload, @watched)], crowd, signaling)
-  if @pacer.is_pausing { @pause_partners(edit workload) } else { @resume_partners(edit workload) }
+  @pacer.observe(elapsed, seen, crowd, signaling)
+  if @pacer.is_pausing { @pause(edit workload) } else { @resume(edit workload) }
 }
 
 // The clock is read after pausing and before resuming, so that if this program is held up around a
-// signal, the time that the partner ran meanwhile isn't taken for a pause.
-fn Trial.pause_partners<W: Workload>(edit self, edit workload: W) {
-  for partner in @partners[@paused_at.size..] {
+// signal, the time that the member ran meanwhile isn't taken for a pause.
+fn Group.pause<W: Workload>(edit self, edit workload: W) {
+  for member in @members[@paused_at.size..] {
     asked_at = Clock.monotonic_micros()
-    workload.pause(partner)
+    workload.pause(member)
     paused_at = Clock.monotonic_micros()
     if @paused_at.is_empty() { @signaling = paused_at - asked_at }
     @paused_at.push(paused_at)
   }
 }
 
-fn Trial.resume_partners<W: Workload>(edit self, edit workload: W) {
+fn Group.resume<W: Workload>(edit self, edit workload: W) {
   for at, from in @paused_at {
     @pauses.push(Span { from, to: Clock.monotonic_micros() })
-    workload.resume(@partners[at])
+    workload.resume(@members[at])
   }
 
   @paused_at.clear()

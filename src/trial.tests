@@ -1,5 +1,6 @@
 import ./analysis
 import ./report
+import ./samples { plan_of }
 import ./simulated { Life, SignalLag, Simulated }
 
 const timing = Timing { patience: 1s, warm_up: 500ms, length: 3s }
@@ -338,4 +339,85 @@ test "with at most 33 threads between the partners, the pauses stay within a mil
   for at, paused_ms in workload.paused_ms_by_age[40..] {
     expect at * speedup / 100 - paused_ms <= 1
   }
+}
+
+test "a plan's prediction is within 3% of what its real speedups give" {
+  costs_ms = each([10, 40, 40, 20], [20, 60, 20, 40], [30, 20, 60, 60])
+  jobs_in_flight = each(1, 2, 12)  // The stages take turns, overlap in part, or work side by side.
+  speedups: [Speedup; 4] =
+    each([0, 50, 50, 0], [0, 75, 25, 0], [0, 10, 90, 0], [0, 80, 50, 20], [40, 0, 60, 60])
+
+  faster = List.filled_by(4, at => costs_ms[at] * (100 - speedups[at]) / 100)
+  truth = settled_rate(faster, jobs_in_flight, :control)
+  predicted = settled_rate(costs_ms, jobs_in_flight, :plan(plan_of(speedups)))
+  expect (predicted / truth - 1).abs() < 0.03
+}
+
+// Where two stages are nearly equal limits, the queues take a while to move to the slower one.
+fn settled_rate(costs_ms: [Int], jobs_in_flight: Int, treatment: Treatment) -> F64 {
+  var workload = Simulated.new(costs_ms, jobs_in_flight)
+  members = workload.members()
+  measured = measure(edit workload, members, treatment, Timing { ..timing, warm_up: 3s })
+  F64(measured.rate()) / 1e6
+}
+
+test "two limits, a smaller saving that's the limit, and taking turns" {
+  // The ticket's times are four times as long here, since the simulation's step is a millisecond.
+  (costs_ms, jobs_in_flight, api, db, truth) = each(
+    ([8, 40, 40], 8, 50, 50, 200.0),
+    ([8, 40, 40], 8, 75, 25, 133.3),
+    ([12, 40, 28], 1, 60, 40, 89.3),
+  )
+
+  predicted = 4 * settled_rate(costs_ms, jobs_in_flight, :plan(plan_of([0, api, db])))
+  expect (predicted / truth - 1).abs() < 0.03
+}
+
+type Saving = Speedup where it > 0
+
+// Every stage has more work than it can get through in a trial.
+fn all_busy() -> Simulated {
+  var workload = Simulated.new([20, 20, 20, 20], 1000)
+  for edit stage in workload.stages { stage.queue = 1000 }
+  workload
+}
+
+test "side by side, the clock loses the largest saving, and each process saves only its own" (
+  savings: [Saving; 3],
+) {
+  speedups: [Speedup; 4] = [0, savings[0], savings[1], each(savings[2], savings[0])]
+  largest = speedups.max() else never
+  var workload = all_busy()
+  members = workload.members()
+  patient = Timing { ..timing, patience: 10s }
+  measured = measure(edit workload, members, :plan(plan_of(speedups)), patient)
+  expect (measured.delay - measured.elapsed * largest / 100).abs() <= 2000
+
+  // The pacing began at 20 ms.
+  on_clock_ms = F64((workload.age_ms - 20) * (100 - largest)) / 100
+  for at, stage in workload.stages {
+    expect (F64(stage.worked_ms - 20) - on_clock_ms * 100 / F64(100 - speedups[at])).abs() <= 2
+    expect not stage.is_paused
+    if speedups[at] == largest { expect stage.pause_count == 0 }
+  }
+}
+
+test "a planned process isn't paused while the larger saving is idle" {
+  var workload = Simulated { ..Simulated.new([20, 20, 30], each(1, 2, 8)), keeps_history: true }
+  _ = run(edit workload, :plan(plan_of([0, 75, 25])))
+  expect workload.history.any(stages => stages[2].is_paused)
+  expect workload.history.all(stages => stages[1].queue > 0 or not stages[2].is_paused)
+}
+
+test "deaths, crowds and helpers count in a plan's trial as in any other" {
+  (plan, member) = (Treatment.plan(plan_of([0, 75, 25])), each(0..3))
+  lives: List<Life> = [Life { stage: member, from_ms: 1000, to_ms: 1300 }]
+  var strict = Simulated { ..Simulated.new([20, 30, 10], 4), lives }
+  expect run(edit strict, plan) fails Discard.death(:process_ended("stage{member}", "process0"))
+
+  var lenient = Simulated { ..Simulated.new([20, 30, 10], 4), lives }
+  lenient.stages[member].has_helpers = true
+  lenient.stages[member].threads = 251
+  measured = run(edit lenient, plan)
+  expect measured.excused.keys() == ["stage{member}"] and measured.crowded == measured.excused
 }
