@@ -6,6 +6,9 @@ import ./trial { Measurement, Rate, Record, Treatment }
 pub const fewest_controls = 3
 const fewest_trials = 2
 
+// A process that's tried alone, with its position among the commands.
+pub data Candidate { member: Size, process: Text, speedups: List<Speedup> }
+
 pub type Verdict = gain | loss | no_clear_effect
 
 pub data Estimate { rate: Rate, verdict: Verdict }
@@ -167,12 +170,10 @@ fn any_kept(records: [Record], is_wanted: fn(Measurement) -> Bool) -> Bool {
   records.any(record => record.outcome is :kept(measured) and is_wanted(measured))
 }
 
-// `candidates` has the position and the name of each process that was tried, and `members` the
-// names of them all. Returns none if too few control runs were kept.
+// `members` has the names of all the processes. Returns none if too few control runs were kept.
 pub fn analyze(
   records: [Record],
-  candidates: [(Size, Text)],
-  speedups: [Speedup],
+  candidates: [Candidate],
   members: [Text] = [],
   ended_in_error: Bool = false,
 ) -> Analysis? {
@@ -185,13 +186,13 @@ pub fn analyze(
   // Each process's name goes with its own trials.
   claim if result is some(analysis) {
     analysis.curves.size == candidates.size and every at, curve in analysis.curves {
-      curve.process == candidates[at].1
-        and curve.predictions.map(prediction => prediction.speedup) == speedups
+      curve.process == candidates[at].process
+        and curve.predictions.map(prediction => prediction.speedup) == candidates[at].speedups
         and every prediction in curve.predictions {
           analysis.baseline.supports(
             prediction.finding,
             records,
-            :speed_up(candidates[at].0, prediction.speedup),
+            :speed_up(candidates[at].member, prediction.speedup),
           )
         }
     }
@@ -210,13 +211,13 @@ pub fn analyze(
   if controls.size < fewest_controls { return none }
 
   baseline = Baseline { rates: controls }
-  curves = candidates.map(((member, process)) => Curve {
-    process,
-    predictions: speedups.map(speedup => Prediction {
+  curves = candidates.map(candidate => Curve {
+    process: candidate.process,
+    predictions: candidate.speedups.map(speedup => Prediction {
       speedup,
-      finding: baseline.finding(records, :speed_up(member, speedup)),
+      finding: baseline.finding(records, :speed_up(candidate.member, speedup)),
     }),
-    has_short_bursts: has_short_bursts(records, member),
+    has_short_bursts: has_short_bursts(records, candidate.member),
   })
 
   Analysis {

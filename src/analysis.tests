@@ -1,7 +1,7 @@
-import ./samples { all_kept, discarded }
+import ./samples { all_kept, discarded, tried }
 
 fn finding_in(records: [Record]) -> Finding? {
-  (try analyze(records, [(0, "api")], [50])).curves[0].predictions[0].finding
+  (try analyze(records, [tried(0, "api", [50])])).curves[0].predictions[0].finding
 }
 
 fn verdict_on(controls: [Size], trials: [Size]) -> Verdict? {

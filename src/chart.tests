@@ -1,4 +1,4 @@
-import ./samples { all_kept, two_processes }
+import ./samples { all_kept, tried, two_processes }
 
 test "the picture has each clear change, and a ring for an unclear one" {
   picture = svg(two_processes())
@@ -13,7 +13,7 @@ test "a panel says so if none of its changes is clear" {
   (trials, expected) = each((1, "too few runs"), (2, "no clear effect"))
   records =
     all_kept(:control, [90, 100, 110]) + all_kept(:speed_up(0, 50), List.filled(trials, 120))
-  analyzed = analysis.analyze(records, [(0, "api")], [50]) else panic("three controls")
+  analyzed = analysis.analyze(records, [tried(0, "api", [50])]) else panic("three controls")
   expect svg(analyzed).contains(">{expected}</text>")
   expect not svg(analyzed).contains("20.0%")
 }
@@ -31,7 +31,7 @@ test "a ring is inside the band of the controls' variation, and a clear change i
 }
 
 test "a process's name can't add markup" {
-  analyzed = analysis.analyze(all_kept(:control, [1, 1, 1]), [(0, "<b>&")], [50])
+  analyzed = analysis.analyze(all_kept(:control, [1, 1, 1]), [tried(0, "<b>&", [50])])
     else panic("three controls")
   expect svg(analyzed).contains(">&lt;b&gt;&amp;<")
 }
@@ -41,7 +41,7 @@ type Jobs = Size where it > 0
 test "every run is drawn inside its plot" (a: Jobs, b: Jobs, c: Jobs, trials: List<Jobs>) {
   records =
     all_kept(:control, [a, b, c]) + all_kept(:speed_up(0, 50), trials.map(jobs => Size(jobs)))
-  analyzed = analysis.analyze(records, [(0, "api")], [50]) else panic("three controls")
+  analyzed = analysis.analyze(records, [tried(0, "api", [50])]) else panic("three controls")
   scale = Scale.covering(extent(analyzed))
   for rate in analyzed.baseline.rates + analyzed.curves[0].predictions[0].finding.rates {
     expect F64(plot_top)

@@ -2,9 +2,10 @@
 import io
 import random
 import tasks
+import ./analysis { Candidate }
 import ./local { LocalWorkload }
 import ./options { Options }
-import ./pacer { Pacer, Speedup }
+import ./pacer { Pacer }
 import ./pauses
 import ./roster { Roster }
 import ./trial { Discard, Outcome, Record, Treatment }
@@ -18,11 +19,11 @@ const false_starts = 3
 
 // Returns one round's trials in a random order, so that a machine that's getting busier or warmer
 // favors none of them.
-fn plan_round(candidates: [Size], speedups: [Speedup], edit rng: random.Rng) -> List<Treatment> {
+fn plan_round(candidates: [Candidate], edit rng: random.Rng) -> List<Treatment> {
   var round = List.filled(controls_per_round, Treatment.control)
   round.push(:placebo)
-  for member in candidates {
-    for speedup in speedups { round.push(:speed_up(member, speedup)) }
+  for candidate in candidates {
+    for speedup in candidate.speedups { round.push(:speed_up(candidate.member, speedup)) }
   }
 
   rng.shuffle(edit round)
@@ -48,7 +49,7 @@ pub fn run(options: Options) -> Results {
   var records = List<Record>(), rng = random.new(Random.below(1 << 62))
 
   for _ in 0..options.rounds {
-    round = plan_round(options.candidates(), options.speedups(), edit rng)
+    round = plan_round(options.candidates(), edit rng)
     for treatment in round {
       outcome = run_trial(options, members, treatment) catch e {
         // After Ctrl-C, whichever call comes next fails.

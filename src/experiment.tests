@@ -1,8 +1,8 @@
-import ./samples
+import ./samples { tried }
 
 test "a round has two control runs, a placebo and each speedup of each candidate" (seed: u32) {
   var rng = random.new(seed)
-  round = plan_round([0, 2], [10, 50], edit rng)
+  round = plan_round([tried(0, "a", [10, 50]), tried(2, "c", [10, 50])], edit rng)
   expect round.size == 7
   expect round.has(:placebo)
   expect round.count(treatment => treatment is :control) == 2
@@ -11,8 +11,9 @@ test "a round has two control runs, a placebo and each speedup of each candidate
 
 test "rounds differ in their order" {
   var rng = random.new(1)
-  first = plan_round([0, 1, 2], [25, 50, 75], edit rng)
-  expect plan_round([0, 1, 2], [25, 50, 75], edit rng) != first
+  candidates = List.filled_by(3, member => tried(member, "p{member}", [25, 50, 75]))
+  first = plan_round(candidates, edit rng)
+  expect plan_round(candidates, edit rng) != first
 }
 
 test "a trial's line shows the clock that its rate is on" {

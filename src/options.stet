@@ -2,6 +2,7 @@
 import cli
 import io
 import unix { FileInfo }
+import ./analysis { Candidate }
 import ./jobs { JobFile }
 import ./pacer { Speedup }
 import ./trial { Timing }
@@ -85,16 +86,18 @@ pub fn Options.members(self) -> List<Member> {
 }
 
 // Returns the members to try speeding up.
-pub fn Options.candidates(self) -> List<Size> {
-  var candidates = List<Size>()
-  for at, (name, _) in @run {
-    if @only.is_empty() or @only.has(name) { candidates.push(at) }
+pub fn Options.candidates(self) -> List<Candidate> {
+  var candidates = List<Candidate>()
+  for member, (process, _) in @run {
+    if @only.is_empty() or @only.has(process) {
+      candidates.push(Candidate { member, process, speedups: @speedups() })
+    }
   }
 
   candidates
 }
 
-pub fn Options.speedups(self) -> List<Speedup> {
+fn Options.speedups(self) -> List<Speedup> {
   if @speedup.is_empty() { return [25, 50, 75] }
 
   var speedups = List<Speedup>()

@@ -1,3 +1,5 @@
+import ./samples { tried }
+
 fn defaults() -> Options {
   Options {
     run: [("a", "x"), ("b", "y"), ("c", "z")],
@@ -11,14 +13,13 @@ fn defaults() -> Options {
 }
 
 test "by default, every process is tried at three speedups" {
-  expect defaults().candidates() == [0, 1, 2]
-  expect defaults().speedups() == [25, 50, 75]
+  expect defaults().candidates()
+    == [tried(0, "a", [25, 50, 75]), tried(1, "b", [25, 50, 75]), tried(2, "c", [25, 50, 75])]
 }
 
 test "options choose the processes and the speedups" {
   options = Options { ..defaults(), only: ["c", "a"], helpers: ["b"], speedup: [9, 5, 9] }
-  expect options.candidates() == [0, 2]
-  expect options.speedups() == [5, 9]
+  expect options.candidates() == [tried(0, "a", [5, 9]), tried(2, "c", [5, 9])]
   expect options.members().map(member => member.has_helpers) == [false, true, false]
 }
 

@@ -1,4 +1,4 @@
-import ./samples { all_kept, two_processes }
+import ./samples { all_kept, tried, two_processes }
 
 test "the chart shows each verdict beside the control runs" {
   expect text(two_processes()) == """
@@ -21,14 +21,14 @@ test "the chart shows each verdict beside the control runs" {
 
 test "no process is recommended on an unclear gain" {
   records = all_kept(:control, [90, 100, 110]) + all_kept(:speed_up(0, 50), [119, 121])
-  analyzed = analysis.analyze(records, [(0, "api")], [50]) else panic("three controls")
+  analyzed = analysis.analyze(records, [tried(0, "api", [50])]) else panic("three controls")
   expect remarks(analyzed)[0] == "No process showed a clear gain."
   expect not text(analyzed).contains("█")
 }
 
 test "a chart with no prediction doesn't say that nothing would help" {
   records = all_kept(:control, [90, 100, 110]) + all_kept(:speed_up(0, 50), [200])
-  analyzed = analysis.analyze(records, [(0, "api")], [50]) else panic("three controls")
+  analyzed = analysis.analyze(records, [tried(0, "api", [50])]) else panic("three controls")
   expect remarks(analyzed)[0] == "Too few trials were kept to predict anything."
 }
 
@@ -41,8 +41,8 @@ test "the conclusion says no more than the rows do" (drawn: [(TrialCount, Bool);
     records.append(all_kept(:speed_up(at / 2, 25 + at % 2 * 25), List.filled(count, jobs)))
   }
 
-  analyzed =
-    analysis.analyze(records, [(0, "api"), (1, "db")], [25, 50]) else panic("three controls")
+  analyzed = analysis.analyze(records, [tried(0, "api", [25, 50]), tried(1, "db", [25, 50])])
+    else panic("three controls")
   shown = text(analyzed)
   has_gain = shown.contains("+100.0%")
   is_empty = shown.count("too few runs") == 4
@@ -65,7 +65,8 @@ test "a process whose bursts were mostly missed gets a caution" {
     + all_kept(:speed_up(0, 50), [100])
     + List.filled(count, missed)
     + all_kept(:speed_up(1, 50), [100, 100, 100])
-  analyzed = analysis.analyze(records, [(0, "api"), (1, "db")], [50]) else panic("three controls")
+  analyzed = analysis.analyze(records, [tried(0, "api", [50]), tried(1, "db", [50])])
+    else panic("three controls")
   expect text(analyzed).contains("Caution: api runs in bursts too short") == (count == 2)
   expect not text(analyzed).contains("Caution: db")
 }
@@ -77,7 +78,7 @@ test "each member that --helpers let off is named once, in the order of the comm
     outcome: :kept(trial.Measurement { jobs: 1, elapsed: 1, delay: 0, excused: Set.of(excused) }),
   })
 
-  analyzed = analysis.analyze(records, [], [], ["api", "cache", "db"]) else panic("three controls")
+  analyzed = analysis.analyze(records, [], ["api", "cache", "db"]) else panic("three controls")
   expect remarks(analyzed).filter(line => line.contains("--helpers")) == [
     "Caution: processes of api ended during kept trials, and --helpers may have hidden a restart.",
     "Caution: processes of db ended during kept trials, and --helpers may have hidden a restart.",
@@ -86,14 +87,14 @@ test "each member that --helpers let off is named once, in the order of the comm
 
 test "a run gets a caution just when an error stopped it" {
   ended_in_error = each(false, true)
-  analyzed = analysis.analyze(all_kept(:control, [90, 100, 110]), [], [], [], ended_in_error)
+  analyzed = analysis.analyze(all_kept(:control, [90, 100, 110]), [], [], ended_in_error)
     else panic("three controls")
   expect remarks(analyzed).has("Caution: an error stopped the run early.") == ended_in_error
 }
 
 fn caution_for(controls: [Size], placebos: [Size]) -> Text {
   records = all_kept(:control, controls) + all_kept(:placebo, placebos)
-  analyzed = analysis.analyze(records, [], []) else panic("three controls")
+  analyzed = analysis.analyze(records, []) else panic("three controls")
   placebo_caution(analyzed) else ""
 }
 

@@ -1,5 +1,5 @@
 // Made-up trials, for the tests of what's concluded and shown.
-import ./analysis { Analysis }
+import ./analysis { Analysis, Candidate }
 import ./pacer { Speedup }
 import ./plans { Part, Plan }
 import ./trial { Measurement, Record, Treatment }
@@ -16,6 +16,10 @@ pub fn discarded(treatment: Treatment) -> Record {
 
 pub fn all_kept(treatment: Treatment, jobs_per_second: [Size]) -> List<Record> {
   jobs_per_second.map(jobs => kept(treatment, jobs))
+}
+
+pub fn tried(member: Size, process: Str, speedups: [Speedup]) -> Candidate {
+  Candidate { member, process, speedups: copy speedups }
 }
 
 // Takes a speedup for each of load, api, db and cache, where 0 leaves that process out.
@@ -39,5 +43,6 @@ pub fn two_processes() -> Analysis {
     + all_kept(:speed_up(1, 25), [130, 134])
     + all_kept(:speed_up(1, 50), [150, 150])
     + all_kept(:speed_up(1, 75), [149, 147])
-  analysis.analyze(records, [(0, "api"), (1, "worker")], [25, 50, 75]) else panic("three controls")
+  analysis.analyze(records, [tried(0, "api", [25, 50, 75]), tried(1, "worker", [25, 50, 75])])
+    else panic("three controls")
 }

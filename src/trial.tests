@@ -207,7 +207,7 @@ fn is_kept(lives: [Life], has_helpers: [Bool; 2]) -> Bool {
 // Returns what a chart says if all of its control runs went like this one.
 fn remarks_on(measured: Measurement) -> Text {
   records = List.filled(3, Record { treatment: :control, outcome: :kept(measured) })
-  analyzed = analysis.analyze(records, [], [], ["stage0", "stage1"]) else panic("three controls")
+  analyzed = analysis.analyze(records, [], ["stage0", "stage1"]) else panic("three controls")
   report.remarks(analyzed).join("\n")
 }
 
