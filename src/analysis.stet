@@ -1,5 +1,6 @@
 // Compares the trials with the control runs.
 import ./pacer { Speedup }
+import ./plans { Plan }
 import ./trial { Measurement, Rate, Record, Treatment }
 
 // With fewer kept runs than these, chance would often pass for an effect.
@@ -18,6 +19,7 @@ pub data Finding { rates: List<Rate>, estimate: Estimate? }
 
 pub data Prediction { speedup: Speedup, finding: Finding }
 pub data Curve { process: Text, predictions: List<Prediction>, has_short_bursts: Bool }
+pub data PlanPrediction { plan: Plan, finding: Finding }
 
 pub type Baseline { pub readonly rates: List<Rate> } where rates.size >= fewest_controls
 
@@ -25,6 +27,7 @@ pub data Analysis {
   baseline: Baseline,
   placebo: Finding,
   curves: List<Curve>,
+  plans: List<PlanPrediction>,
   crowded: List<Text>,  // The members that had too many threads to follow in a kept trial.
   excused: List<Text>,  // The members in which --helpers let an end pass in a kept trial.
   discarded: Size,
@@ -170,12 +173,19 @@ fn any_kept(records: [Record], is_wanted: fn(Measurement) -> Bool) -> Bool {
   records.any(record => record.outcome is :kept(measured) and is_wanted(measured))
 }
 
+// Returns the findings of all the rows, both single ones and plans.
+pub fn Analysis.findings(self) -> List<Finding> {
+  singles = @curves.flat_map(curve => curve.predictions.map(prediction => prediction.finding))
+  singles + @plans.map(prediction => prediction.finding)
+}
+
 // `members` has the names of all the processes. Returns none if too few control runs were kept.
 pub fn analyze(
   records: [Record],
   candidates: [Candidate],
   members: [Text] = [],
   ended_in_error: Bool = false,
+  plans: [Plan] = [],
 ) -> Analysis? {
   claim (result is none) == (rates_in(records, :control).size < 3)
   claim if result is some(analysis) {
@@ -195,6 +205,14 @@ pub fn analyze(
             :speed_up(candidates[at].member, prediction.speedup),
           )
         }
+    }
+  }
+
+  // So does each plan, and it's judged against the same controls.
+  claim if result is some(analysis) {
+    analysis.plans.size == plans.size and every at, prediction in analysis.plans {
+      prediction.plan == plans[at]
+        and analysis.baseline.supports(prediction.finding, records, :plan(plans[at]))
     }
   }
 
@@ -224,6 +242,10 @@ pub fn analyze(
     baseline,
     placebo: baseline.finding(records, :placebo),
     curves,
+    plans: plans.map(plan => PlanPrediction {
+      plan,
+      finding: baseline.finding(records, :plan(plan)),
+    }),
     crowded: members.filter(member => any_kept(records, measured => measured.crowded.has(member))),
     excused: members.filter(member => any_kept(records, measured => measured.excused.has(member))),
     discarded: records.count(record => record.outcome is :discarded(_)),

@@ -12,3 +12,6 @@ pub fn Plan.includes(self, member: Size) -> Bool { @parts.any(part => part.membe
 pub fn Plan.title(self) -> Text {
   "plan " + @parts.map(part => "{part.process}={part.speedup}").join(",")
 }
+
+pub fn Plan.processes(self) -> Text { @parts.map(part => part.process).join(",") }
+pub fn Plan.percentages(self) -> Text { @parts.map(part => "{part.speedup}%").join(",") }

@@ -1,8 +1,9 @@
 // Shows the predictions as a bar chart in plain text.
 import unicode
-import ./analysis { Analysis, Baseline, Curve, Estimate, Finding }
+import ./analysis { Analysis, Baseline, Curve, Estimate, Finding, PlanPrediction }
 import ./pacer { Speedup }
-import ./trial { per_second }
+import ./plans { Plan }
+import ./trial { Rate, per_second }
 
 const longest_bar = 30
 
@@ -12,8 +13,8 @@ const tolerable_error = 5.0
 pub fn text(analysis: Analysis) -> Text {
   baseline = analysis.baseline
   variation = baseline.variation_percent()
-  best = largest_gain(analysis)
-  full_scale = best?.percent else variation
+  best = analysis.findings().filter_map(clear_gain).max()
+  full_scale = best.map(rate => baseline.gain_percent(rate)) else variation
 
   var rows: List<List<Text>> = [["process", "time saved", "runs", "jobs/s", "predicted gain"]]
   rows.push([
@@ -27,20 +28,35 @@ pub fn text(analysis: Analysis) -> Text {
 
   for curve in analysis.curves {
     for prediction in curve.predictions {
-      finding = prediction.finding
-      rows.push([
-        curve.process,
-        "{prediction.speedup}%",
-        "{finding.rates.size}",
-        finding.estimate.map(estimate => per_second(estimate.rate)) else "-",
-        verdict_text(baseline, finding),
-        gain_bar(baseline, finding, full_scale),
-      ])
+      rows.push(
+        row(curve.process, "{prediction.speedup}%", prediction.finding, baseline, full_scale)
+      )
     }
+  }
+
+  for PlanPrediction { plan, finding } in analysis.plans {
+    rows.push(row(plan.processes(), plan.percentages(), finding, baseline, full_scale))
   }
 
   chart = unicode.format_table(rows, [:left, :right, :right, :right, :right])
   "{chart}\n{remarks(analysis).join("\n")}\n"
+}
+
+fn row(name: Str, saved: Str, finding: Finding, baseline: Baseline, full_scale: F64) -> List<Text> {
+  [
+    name,
+    saved,
+    "{finding.rates.size}",
+    finding.estimate.map(estimate => per_second(estimate.rate)) else "-",
+    verdict_text(baseline, finding),
+    gain_bar(baseline, finding, full_scale),
+  ]
+}
+
+// Returns the predicted rate, if it's a clear gain.
+fn clear_gain(finding: Finding) -> Rate? {
+  some(Estimate { rate, verdict: :gain }) = finding.estimate else return none
+  rate
 }
 
 pub fn verdict_text(baseline: Baseline, finding: Finding) -> Text {
@@ -59,7 +75,7 @@ pub fn verdict_text(baseline: Baseline, finding: Finding) -> Text {
 }
 
 fn gain_bar(baseline: Baseline, finding: Finding, full_scale: F64) -> Text {
-  some(Estimate { rate, verdict: :gain }) = finding.estimate else return ""
+  rate = clear_gain(finding) else return ""
   bar("█", baseline.gain_percent(rate), full_scale)
 }
 
@@ -91,6 +107,44 @@ fn largest_gain(analysis: Analysis) -> Gain? {
   copy gains.max_by(gain => gain.percent)
 }
 
+// Returns the position of the plan with the largest clear gain, and its rate.
+fn best_plan(predictions: [PlanPrediction]) -> (Size, Rate)? {
+  claim if result is some((at, rate)) {
+    at < predictions.size and predictions[at].finding.estimate == Estimate { rate, verdict: :gain }
+  }
+
+  // No clear gain is passed over, unless for a larger one or for an equal one that comes earlier.
+  claim every other, prediction in predictions {
+    if prediction.finding.estimate is some(estimate) and estimate.verdict is :gain {
+      result is some((at, rate))
+        and (rate > estimate.rate or (rate == estimate.rate and at <= other))
+    }
+  }
+
+  var best: (Size, Rate)? = none
+  for at, prediction in predictions {
+    rate = clear_gain(prediction.finding) else continue
+    if best is some((_, highest)) and rate <= highest { continue }
+    best = (at, rate)
+  }
+
+  best
+}
+
+// Returns words such as "api needed 50%, db 20% and cache 10%".
+fn savings_text(plan: Plan) -> Text {
+  var words = ""
+  for at, part in plan.parts {
+    if at > 0 {
+      words.add(if at == plan.parts.size - 1 { " and " } else { ", " })
+    }
+
+    words.add("{part.process}{if at == 0 { " needed" } else { "" }} {part.speedup}%")
+  }
+
+  words
+}
+
 // Returns the sentences that go below a chart.
 pub fn remarks(analysis: Analysis) -> List<Text> {
   claim every member in analysis.excused { result.has(helpers_caution(member)) }
@@ -101,14 +155,24 @@ pub fn remarks(analysis: Analysis) -> List<Text> {
     lines.push("Largest gain: {gain} if {best.process} needed {best.speedup}% less running time.")
   } else if analysis.curves.any(has_estimate) {
     lines.push("No process showed a clear gain.")
-  } else {
+  }
+
+  if best_plan(analysis.plans) is some((at, rate)) {
+    gain = "{analysis.baseline.gain_percent(rate).to_fixed(1)}% more jobs"
+    lines.push("Best plan: {gain} if {savings_text(analysis.plans[at].plan)} less running time.")
+  } else if analysis.plans.any(prediction => prediction.finding.estimate is not none) {
+    lines.push("No plan showed a clear gain.")
+  }
+
+  findings = analysis.findings()
+  if findings.all(finding => finding.estimate is none) {
     lines.push("Too few trials were kept to predict anything.")
   }
 
   range = "{per_second(analysis.baseline.slowest())} to {per_second(analysis.baseline.fastest())}"
   lines.push("Control runs ranged from {range} jobs/s, so a change has to exceed that spread.")
 
-  if analysis.curves.any(has_loss) {
+  if findings.any(finding => finding.estimate?.verdict == :loss) {
     lines.push("A negative gain is usually just the cost of the pausing itself.")
   }
 
@@ -145,10 +209,6 @@ fn helpers_caution(member: Str) -> Text {
 
 fn has_estimate(curve: Curve) -> Bool {
   curve.predictions.any(prediction => prediction.finding.estimate is not none)
-}
-
-fn has_loss(curve: Curve) -> Bool {
-  curve.predictions.any(prediction => prediction.finding.estimate?.verdict == :loss)
 }
 
 fn placebo_caution(analysis: Analysis) -> Text? {

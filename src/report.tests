@@ -1,4 +1,4 @@
-import ./samples { all_kept, tried, two_processes }
+import ./samples { all_kept, four_plans, plan_of, tried, two_processes }
 
 test "the chart shows each verdict beside the control runs" {
   expect text(two_processes()) == """
@@ -104,4 +104,88 @@ test "a placebo that shows a clear and sizable change gets a caution" {
   expect caution_for([100, 100, 100], [100]).contains("too few placebo runs")
   expect caution_for([100, 100, 100], [97, 97]) == ""
   expect caution_for([80, 100, 120], [120, 120]) == ""
+}
+
+test "plans follow the single rows, and all bars share one scale" {
+  expect text(four_plans()) == """
+    process        time saved  runs  jobs/s   predicted gain
+    (control)               -     3   100.0            ±5.0%  ░░
+    api                   50%     2   120.0           +20.0%  ██████
+    db                    50%     2   101.0  no clear effect
+    api,db            50%,50%     3   200.0          +100.0%  ██████████████████████████████
+    api,db,cache  50%,20%,10%     2   103.0  no clear effect
+    load,db            5%,20%     2    91.0            -9.0%
+    load,api           5%,50%     1       -     too few runs
+
+    Largest gain: 20.0% more jobs if api needed 50% less running time.
+    Best plan: 100.0% more jobs if api needed 50% and db 50% less running time.
+    Control runs ranged from 98.0 to 103.0 jobs/s, so a change has to exceed that spread.
+    A negative gain is usually just the cost of the pausing itself.
+    Discarded: 1 trial.
+
+    """
+}
+
+test "the best plan is the largest clear gain, and the first on a tie" {
+  plans: List<Plan> = [plan_of([0, 75, 25]), plan_of([0, 50, 20, 10]), plan_of([0, 50, 20])]
+  (last_rate, expected) = each(
+    (125, "25.0% more jobs if api needed 50%, db 20% and cache 10%"),
+    (126, "26.0% more jobs if api needed 50% and db 20%"),
+  )
+
+  var records = all_kept(:control, [100, 100, 100])
+  for at, rate in [110, 125, last_rate] { records.append(all_kept(:plan(plans[at]), [rate, rate])) }
+  analyzed = analysis.analyze(records, [], plans: plans) else panic("three controls")
+  expect remarks(analyzed)[0] == "Best plan: {expected} less running time."
+}
+
+test "single rows and plans each get their own conclusion, if any has a prediction" {
+  choices: List<List<Size>> = [[200], [100, 100], [50, 50], [200, 200]]
+  (single, planned, plan) = (each(0..4), each(0..4), plan_of([0, 50, 20]))
+  records = all_kept(:control, [90, 100, 110])
+    + all_kept(:speed_up(1, 50), choices[single])
+    + all_kept(:plan(plan), choices[planned])
+  analyzed =
+    analysis.analyze(records, [tried(1, "api", [50])], plans: [plan]) else panic("three controls")
+
+  var expected = List<Text>()
+  if single is 1 | 2 { expected.push("No process showed a clear gain.") }
+  if single == 3 {
+    expected.push("Largest gain: 100.0% more jobs if api needed 50% less running time.")
+  }
+
+  if planned is 1 | 2 { expected.push("No plan showed a clear gain.") }
+  if planned == 3 {
+    expected.push("Best plan: 100.0% more jobs if api needed 50% and db 20% less running time.")
+  }
+
+  if expected.is_empty() {
+    expected.push("Too few trials were kept to predict anything.")
+  }
+
+  lines = remarks(analyzed)
+  expect lines[..expected.size] == expected and lines[expected.size].starts_with("Control runs")
+  expect text(analyzed).contains("A negative gain") == (single == 2 or planned == 2)
+  expect text(analyzed).contains("░") == (single == 3 or planned == 3)
+}
+
+test "a plan's trial counts for the cautions about crowds and --helpers, but not about bursts" {
+  plan = plan_of([0, 50, 20])
+  measured = trial.Measurement {
+    jobs: 100,
+    elapsed: 1,
+    delay: 0,
+    missed_bursts: true,
+    crowded: Set.of(["db"]),
+    excused: Set.of(["load"]),
+  }
+
+  records = all_kept(:control, [90, 100, 110])
+    + [trial.Record { treatment: :plan(plan), outcome: :kept(measured) }]
+  analyzed = analysis.analyze(records, [tried(1, "api", [50])], ["load", "api", "db"], plans: [
+    plan,
+  ]) else panic("three controls")
+  shown = text(analyzed)
+  expect shown.contains(each("Caution: db has too many", "Caution: processes of load ended"))
+  expect not shown.contains("bursts")
 }

@@ -46,3 +46,24 @@ pub fn two_processes() -> Analysis {
   analysis.analyze(records, [tried(0, "api", [25, 50, 75]), tried(1, "worker", [25, 50, 75])])
     else panic("three controls")
 }
+
+// Neither api nor db gains much alone. The plans are a gain, no clear effect, a loss and too few
+// runs.
+pub fn four_plans() -> Analysis {
+  plans: List<Plan> = [
+    plan_of([0, 50, 50]),
+    plan_of([0, 50, 20, 10]),
+    plan_of([5, 0, 20]),
+    plan_of([5, 50]),
+  ]
+  records = all_kept(:control, [103, 98, 100])
+    + all_kept(:placebo, [99, 101])
+    + all_kept(:speed_up(1, 50), [120, 120])
+    + all_kept(:speed_up(2, 50), [100, 102])
+    + all_kept(:plan(plans[0]), [190, 200, 900])
+    + all_kept(:plan(plans[1]), [104, 102])
+    + all_kept(:plan(plans[2]), [90, 92])
+    + [kept(:plan(plans[3]), 300), discarded(:plan(plans[3]))]
+  analysis.analyze(records, [tried(1, "api", [50]), tried(2, "db", [50])], plans: plans)
+    else panic("three controls")
+}
