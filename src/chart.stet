@@ -1,6 +1,7 @@
-// Draws the predictions as an SVG picture, with a panel for each process and one scale for all.
+// Draws the predictions as an SVG picture, with a panel for each process and each plan, and one
+// scale for all.
 import markup
-import ./analysis { Analysis, Baseline, Curve }
+import ./analysis { Analysis, Baseline, Curve, PlanPrediction }
 import ./report
 import ./trial { Rate }
 
@@ -16,6 +17,7 @@ const plot_left = 56
 const plot_top = 50
 const plot_width = 244
 const plot_height = 190
+const below_plot = plot_top + plot_height + line_height
 
 const accent = "#1769aa"
 const gray = "#6b7280"
@@ -25,14 +27,17 @@ data Scale { step: F64, first: Int, last: Int }
 
 pub fn svg(analysis: Analysis) -> Text {
   scale = Scale.covering(extent(analysis))
+  panels = analysis.curves.map(curve => panel(curve, analysis.baseline, scale))
+    + analysis.plans.map(prediction => plan_panel(prediction, analysis.baseline, scale))
+
   var parts = List<Html>()
-  for at, curve in analysis.curves {
+  for at, drawn in panels {
     (x, y) = (at % columns * panel_width, header_height + at / columns * panel_height)
-    parts.push("<g transform='translate({x} {y})'>{panel(curve, analysis.baseline, scale)}</g>")
+    parts.push("<g transform='translate({x} {y})'>{drawn}</g>")
   }
 
-  width = analysis.curves.size.clamp(2, columns) * panel_width + margin
-  var bottom = header_height + analysis.curves.size.ceil_div(columns) * panel_height
+  width = panels.size.clamp(2, columns) * panel_width + margin
+  var bottom = header_height + panels.size.ceil_div(columns) * panel_height
   for remark in report.remarks(analysis) {
     for line in wrap(remark, width / 7) {
       bottom += line_height
@@ -58,8 +63,8 @@ pub fn svg(analysis: Analysis) -> Text {
 fn extent(analysis: Analysis) -> (F64, F64) {
   variation = analysis.baseline.variation_percent()
   var low = -variation, high = max(variation, 10)
-  for curve in analysis.curves {
-    for rate in curve.predictions.flat_map(prediction => prediction.finding.rates) {
+  for finding in analysis.findings() {
+    for rate in finding.rates {
       low = min(low, analysis.baseline.gain_percent(rate))
       high = max(high, analysis.baseline.gain_percent(rate))
     }
@@ -93,33 +98,75 @@ fn Scale.y(self, percent: F64) -> F64 {
 fn x_of(speedup: Int) -> Int { plot_left + speedup * plot_width / 100 }
 
 fn panel(curve: Curve, baseline: Baseline, scale: Scale) -> Html {
-  variation = baseline.variation_percent()
-  band_height = (scale.y(-variation) - scale.y(variation)).to_fixed(1)
-
   var line = "{x_of(0)},{scale.y(0)}"
   var marks = dots(0, baseline.rates, gray, baseline, scale)
   for prediction in curve.predictions {
-    marks.append(dots(prediction.speedup, prediction.finding.rates, accent, baseline, scale))
-    estimate = prediction.finding.estimate else continue
+    (x, finding) = (x_of(prediction.speedup), prediction.finding)
+    marks.append(dots(prediction.speedup, finding.rates, accent, baseline, scale))
+    estimate = finding.estimate else continue
 
-    (x, y) = (x_of(prediction.speedup), scale.y(baseline.gain_percent(estimate.rate)))
     is_clear = estimate.verdict is not :no_clear_effect
-    fill = if is_clear { accent } else { "white" }
-    label = if is_clear { report.verdict_text(baseline, prediction.finding) } else { "" }
+    label = if is_clear { report.verdict_text(baseline, finding) } else { "" }
+    y = scale.y(baseline.gain_percent(estimate.rate))
     line.add(" {x},{y}")
-    marks.push("""
-      <circle cx="{x}" cy="{y}" r="4.5" fill="{fill}" stroke="{accent}" stroke-width="1.5"/>
-      <text x="{x}" y="{(y - 10).round()}" text-anchor="middle" fill="{accent}">{label}</text>
-      """)
+    marks.push(marker(x, y, is_clear, label))
   }
+
+  var ticks = List<Html>()
+  for speedup in 0..=100 by 25 { ticks.push(tick_label(speedup, "{speedup}%")) }
 
   """
     <text x="{plot_left}" y="26" font-size="14" font-weight="bold">{curve.process}</text>
     <text x="{x_of(100)}" y="26" text-anchor="end" fill="{gray}">{note(curve)}</text>
-    <rect x="{plot_left}" y="{scale.y(variation)}" width="{plot_width}" height="{band_height}" fill="#e0e3e8"/>
-    {axes(scale)}
+    {band(baseline, scale)}
+    {axes(scale, ticks)}
     <polyline points="{line}" fill="none" stroke="{accent}" stroke-width="2"/>
     {marks}
+    """
+}
+
+// A plan has no one percentage, so its runs are drawn in the middle.
+fn plan_panel(prediction: PlanPrediction, baseline: Baseline, scale: Scale) -> Html {
+  PlanPrediction { plan, finding } = prediction
+  verdict = report.verdict_text(baseline, finding)
+  outcome: Html = if finding.estimate is some(estimate) {
+    y = scale.y(baseline.gain_percent(estimate.rate))
+    marker(x_of(50), y, estimate.verdict is not :no_clear_effect, verdict)
+  } else {
+    "<text x='{x_of(50)}' y='{plot_top - 6}' text-anchor='middle' fill='{gray}'>{verdict}</text>"
+  }
+
+  (name, saved) = (plan.processes(), plan.percentages())
+  tick: Html = "<g font-size='{size_to_fit(saved, 12)}'>{tick_label(50, saved)}</g>"
+  """
+    <title>{plan.title()}</title>
+    <text x="{plot_left}" y="26" font-size="{size_to_fit(name, 14)}" font-weight="bold">{name}</text>
+    {band(baseline, scale)}
+    {axes(scale, [tick])}
+    {dots(0, baseline.rates, gray, baseline, scale)}
+    {dots(50, finding.rates, accent, baseline, scale)}
+    {outcome}
+    """
+}
+
+// Returns a font size at which the text is about as wide as a plot, if it's wider at the usual one.
+fn size_to_fit(text: Str, usual: F64) -> Text {
+  min(usual, 1.5 * F64(plot_width) / F64(text.char_count())).to_fixed(1)
+}
+
+fn band(baseline: Baseline, scale: Scale) -> Html {
+  variation = baseline.variation_percent()
+  height = (scale.y(-variation) - scale.y(variation)).to_fixed(1)
+  """
+    <rect x="{plot_left}" y="{scale.y(variation)}" width="{plot_width}" height="{height}" fill="#e0e3e8"/>
+    """
+}
+
+fn marker(x: Int, y: F64, is_clear: Bool, label: Str) -> Html {
+  fill = if is_clear { accent } else { "white" }
+  """
+    <circle cx="{x}" cy="{y}" r="4.5" fill="{fill}" stroke="{accent}" stroke-width="1.5"/>
+    <text x="{x}" y="{(y - 10).round()}" text-anchor="middle" fill="{accent}">{label}</text>
     """
 }
 
@@ -141,7 +188,11 @@ fn dots(speedup: Int, rates: [Rate], color: Str, baseline: Baseline, scale: Scal
   circles
 }
 
-fn axes(scale: Scale) -> List<Html> {
+fn tick_label(speedup: Int, label: Str) -> Html {
+  "<text x='{x_of(speedup)}' y='{below_plot}' text-anchor='middle' fill='{gray}'>{label}</text>"
+}
+
+fn axes(scale: Scale, tick_labels: [Html]) -> List<Html> {
   var parts = List<Html>()
   for tick in scale.first..=scale.last {
     percent = F64(tick) * scale.step
@@ -152,15 +203,9 @@ fn axes(scale: Scale) -> List<Html> {
       """)
   }
 
-  below = plot_top + plot_height + line_height
-  for speedup in 0..=100 by 25 {
-    parts.push(
-      "<text x='{x_of(speedup)}' y='{below}' text-anchor='middle' fill='{gray}'>{speedup}%</text>"
-    )
-  }
-
+  parts.extend(tick_labels)
   parts.push(
-    "<text x='{x_of(50)}' y='{below + line_height}' text-anchor='middle' fill='{gray}'>running time saved</text>"
+    "<text x='{x_of(50)}' y='{below_plot + line_height}' text-anchor='middle' fill='{gray}'>running time saved</text>"
   )
   parts
 }

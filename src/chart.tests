@@ -1,4 +1,5 @@
-import ./samples { all_kept, tried, two_processes }
+import ./plans { Part, Plan }
+import ./samples { all_kept, four_plans, plan_of, tried, two_processes }
 
 test "the picture has each clear change, and a ring for an unclear one" {
   picture = svg(two_processes())
@@ -54,4 +55,50 @@ test "every run is drawn inside its plot" (a: Jobs, b: Jobs, c: Jobs, trials: Li
 
 test "long remarks are wrapped between words" {
   expect wrap("one two three four", 9) == ["one two", "three", "four"]
+}
+
+test "each plan has a panel with its name, its runs, its verdict and the controls' band" {
+  (at, name, saved, runs, verdict) = each(
+    (0, "api,db", "50%,50%", 3, "+100.0%"),
+    (1, "api,db,cache", "50%,20%,10%", 2, "no clear effect"),
+    (2, "load,db", "5%,20%", 2, "-9.0%"),
+    (3, "load,api", "5%,50%", 1, "too few runs"),
+  )
+
+  panels = svg(four_plans()).split_text("<g transform").list()[1..].map(drawn => copy drawn)
+  expect panels.size == 6
+  drawn = panels[2 + at]
+  expect [name, saved, verdict].all(words => drawn.contains(">{words}</text>"))
+  expect drawn.count("r='2.5' fill='{accent}'") == runs
+    and drawn.count("r='2.5' fill='{gray}'") == 3
+  expect drawn.contains(`fill="#e0e3e8"`)
+  expect drawn.contains(`r="4.5" fill="white"`) == (verdict == "no clear effect")
+}
+
+test "the picture has room for the plans, and names the best" {
+  picture = svg(four_plans())
+  expect picture.contains(`width="980" height="764"`)
+  expect picture.contains(
+    ">Best plan: 100.0% more jobs if api needed 50% and db 50% less running time.<"
+  )
+}
+
+test "every run of a plan is drawn inside its plot" (control: Jobs, trials: List<Jobs>) {
+  plan = plan_of([0, 50, 20])
+  records = all_kept(:control, [control, control, control])
+    + all_kept(:plan(plan), trials.map(jobs => Size(jobs)))
+  analyzed = analysis.analyze(records, [], plans: [plan]) else panic("three controls")
+  scale = Scale.covering(extent(analyzed))
+  for rate in analyzed.plans[0].finding.rates {
+    y = scale.y(analyzed.baseline.gain_percent(rate))
+    expect F64(plot_top) <= y <= F64(plot_top + plot_height)
+  }
+}
+
+test "a plan's name can't add markup, and a long one is made smaller" {
+  parts = List.filled_by(10, member => Part { member, process: "<b>&{member}", speedup: 50 })
+  analyzed = analysis.analyze(all_kept(:control, [1, 1, 1]), [], plans: [Plan { parts }])
+    else panic("three controls")
+  expect not svg(analyzed).contains("<b>")
+  expect svg(analyzed).contains(`font-size="6.2" font-weight="bold">&lt;b&gt;&amp;0,`)
 }
