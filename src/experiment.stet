@@ -7,6 +7,7 @@ import ./local { LocalWorkload }
 import ./options { Options }
 import ./pacer { Pacer }
 import ./pauses
+import ./plans { Plan }
 import ./roster { Roster }
 import ./trial { Discard, Outcome, Record, Treatment }
 import ./workload { Member }
@@ -19,12 +20,14 @@ const false_starts = 3
 
 // Returns one round's trials in a random order, so that a machine that's getting busier or warmer
 // favors none of them.
-fn plan_round(candidates: [Candidate], edit rng: random.Rng) -> List<Treatment> {
+fn plan_round(candidates: [Candidate], plans: [Plan], edit rng: random.Rng) -> List<Treatment> {
   var round = List.filled(controls_per_round, Treatment.control)
   round.push(:placebo)
   for candidate in candidates {
     for speedup in candidate.speedups { round.push(:speed_up(candidate.member, speedup)) }
   }
+
+  for plan in plans { round.push(:plan(plan)) }
 
   rng.shuffle(edit round)
   round
@@ -49,7 +52,7 @@ pub fn run(options: Options) -> Results {
   var records = List<Record>(), rng = random.new(Random.below(1 << 62))
 
   for _ in 0..options.rounds {
-    round = plan_round(options.candidates(), edit rng)
+    round = plan_round(options.candidates(), options.plans(), edit rng)
     for treatment in round {
       outcome = run_trial(options, members, treatment) catch e {
         // After Ctrl-C, whichever call comes next fails.

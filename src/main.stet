@@ -20,9 +20,10 @@ claim never uses unix.ProcessControl except [
 
 fn run(given: Options) -> u8 {
   // The trials that were run are analyzed, each under the name that the user gave its process.
-  claim before analysis.analyze(records, candidates, members, ended_in_error) {
+  claim before analysis.analyze(records, candidates, members, ended_in_error, plans) {
     experiment.run returned Results { records, ended_in_error }
       and every candidate in candidates { given.run.get(candidate.member)?.0 == candidate.process }
+      and plans == given.plans()
       and every command in given.run { members.has(command.0) }
   }
 
@@ -40,7 +41,7 @@ fn run(given: Options) -> u8 {
 
   Results { records, ended_in_error } = experiment.run(given)
   names = given.members().map(member => member.name)
-  analyzed = analysis.analyze(records, given.candidates(), names, ended_in_error)
+  analyzed = analysis.analyze(records, given.candidates(), names, ended_in_error, given.plans())
     else return io.report(
       1,
       "whatif: nothing can be predicted from fewer than {analysis.fewest_controls} kept control runs",

@@ -70,3 +70,13 @@ test "a picture is refused just when it couldn't be saved, and the check changes
     expect main_host().edit_disk(disk => (disk.files, disk.folders)) == before
   })
 }
+
+test "a wrong plan is refused before anything is run" with scenarios {
+  scenarios.run(main, autostart: false, () => {
+    for plan in ["api=50,cache=20", "api=50,api=20", "load=10,api=50,db=20", "api=50", "api,db"] {
+      result = run_command("-r load=x -r api=y -r db=z --job-log j --plan api=1,db=1 --plan {plan}")
+      expect (result.exit_code, result.stdout) == (2, "")
+      expect result.stderr.contains("--plan")
+    }
+  })
+}

@@ -5,6 +5,7 @@ import unix { FileInfo }
 import ./analysis { Candidate }
 import ./jobs { JobFile }
 import ./pacer { Speedup }
+import ./plans { Plan }
 import ./trial { Timing }
 import ./workload { Member }
 
@@ -21,6 +22,7 @@ pub data Options {
   only: List<Text>,         // try speeding up just this process
   helpers: List<Text>,      // this process starts short-lived ones (which can hide a restart)
   speedup: List<Percent>,   // imagine this much less running time (25, 50 and 75 by default)
+  plan: List<Text>,         // imagine several processes faster at once, as in api=50,db=20
   rounds: Rounds = 3,       // how often to repeat each trial
   trial: Length = 2s,       // how long each trial counts jobs
   warm_up: WarmUp = 1s,     // how long after the first job the counting starts
@@ -33,6 +35,7 @@ pub Options is cli.Cli {
   only as "--only NAME"
   helpers as "--helpers NAME"
   speedup as "-s --speedup PERCENT"
+  plan as "--plan PLAN"
 }
 
 pub fn read() -> Options {
@@ -42,8 +45,10 @@ pub fn read() -> Options {
   options
 }
 
+fn Options.names(self) -> List<Text> { @run.map(((name, _)) => name) }
+
 fn Options.mistake(self) -> LogLine? {
-  names = @run.map(((name, _)) => name)
+  names = @names()
   if names.size < 2 { return "give --run for each of at least two processes" }
   if (@job_log is none) == (@job_counter is none) {
     return "give either --job-log or --job-counter"
@@ -56,6 +61,10 @@ fn Options.mistake(self) -> LogLine? {
 
   for name in @only + @helpers {
     if not names.has(name) { return "no process is named {name}" }
+  }
+
+  for text in @plan {
+    _ = plans.parse(text, names) catch mistake { return mistake.message() }
   }
 
   none
@@ -85,24 +94,39 @@ pub fn Options.members(self) -> List<Member> {
   @run.map(((name, command)) => Member { name, command, has_helpers: @helpers.has(name) })
 }
 
-// Returns the members to try speeding up.
+// Returns the plans in the order given, each once.
+pub fn Options.plans(self) -> List<Plan> {
+  var distinct = List<Plan>()
+  for text in @plan {
+    plan = plans.parse(text, @names()) catch _ { panic("`read` has checked the plans") }
+    distinct.push_unique(plan)
+  }
+
+  distinct
+}
+
+// Returns the members to try speeding up alone. Each part of a plan is tried alone too.
 pub fn Options.candidates(self) -> List<Candidate> {
+  parts = @plans().flat_map(plan => plan.parts)
   var candidates = List<Candidate>()
   for member, (process, _) in @run {
-    if @only.is_empty() or @only.has(process) {
-      candidates.push(Candidate { member, process, speedups: @speedups() })
+    var speedups = @speedups_asked_of(process)
+    for part in parts {
+      if part.member == member { speedups.push(part.speedup) }
     }
+
+    speedups.sort()
+    speedups.dedup()
+    if not speedups.is_empty() { candidates.push(Candidate { member, process, speedups }) }
   }
 
   candidates
 }
 
-fn Options.speedups(self) -> List<Speedup> {
-  if @speedup.is_empty() { return [25, 50, 75] }
-
-  var speedups = List<Speedup>()
-  for percent in @speedup.sorted() { speedups.push_unique(percent) }
-  speedups
+fn Options.speedups_asked_of(self, process: Str) -> List<Speedup> {
+  if not @only.is_empty() and not @only.has(process) { return [] }
+  if not @speedup.is_empty() { return @speedup.map(percent => Speedup(percent)) }
+  if @only.is_empty() and not @plan.is_empty() { [] } else { [25, 50, 75] }
 }
 
 pub fn Options.timing(self) -> Timing {
