@@ -26,6 +26,15 @@ def ring(a="threads 0", b="threads 0"):
     }
 
 
+def circle(load_ms, api_ms, db_ms, in_flight):
+    """Returns three commands that compute on each job and pass it on."""
+    return {
+        "load": stage(f"{load_ms} a b --in-flight {in_flight}"),
+        "api": stage(f"{api_ms} b c"),
+        "db": stage(f"{db_ms} c a --log jobs"),
+    }
+
+
 def command_line(options, **commands):
     words = [PROGRAM] + options.split()
     for name, command in commands.items():
