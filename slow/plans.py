@@ -10,7 +10,7 @@ from xml.etree import ElementTree
 
 sys.path.insert(0, os.path.join(os.path.dirname(os.path.abspath(__file__)), "..", "test"))
 os.environ["PROGRAM"] = os.path.abspath(os.environ["PROGRAM"])
-from harness import circle, fresh_folder, rates_in, whatif
+from harness import circle, crowded_stage, fresh_folder, rates_in, whatif
 
 OPTIONS = "--job-log jobs --rounds 2 --trial 1s --warm-up 500ms --svg gains.svg"
 
@@ -56,3 +56,10 @@ lines, _ = expect_rates(
 )
 assert re.fullmatch(r"Largest gain: .* if api needed 60% less running time\.", lines[0])
 assert lines[1].startswith("Best plan: ")
+
+# The process that's held back has a crowd of idle threads.
+expect_rates(
+    "--plan api=75,db=25",
+    {**circle(2, 10, 10, in_flight=8), "db": crowded_stage("threads 200", "10 c a --log jobs")},
+    {"(control) -": 100, "api 75%": 100, "db 25%": 100, "api,db 75%,25%": 133.3},
+)

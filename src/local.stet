@@ -160,6 +160,9 @@ fn Tree.listed_activity(self) -> Activity {
 }
 
 fn Tree.look(edit self) -> Activity {
+  // Listing a paused crowd would find nothing new, and would make its pause end late.
+  if @is_paused { return Activity { ..@listed_activity(), is_running: false } }
+
   // In a crowd, one running thread settles it, and the surveys keep the CPU time up to date.
   if @crowd > small_crowd
       and @runner is some((pid, thread))

@@ -663,6 +663,22 @@ test "while one process of a crowd runs, a look reads only that one, and a surve
   expect Disk.read_at.calls.size - before == 1
 }
 
+test "a look at a paused member reads nothing, and still has its CPU time" {
+  var (machine, workload) = start_among(idle_children(40))
+  machine.tasks[shell].is_running = true
+  machine.tasks[200].cpu_ms = 70
+  machine.publish()
+  _ = workload.survey(0)
+
+  workload.pause(0)
+  before = Disk.read_at.calls.size
+  expect workload.activity(0) == Activity { cpu: 70_000, is_running: false, processes: 42 }
+  expect Disk.read_at.calls.size == before
+
+  workload.resume(0)
+  expect workload.activity(0).is_running
+}
+
 test "no CPU time is taken to be lost while every child that ends is waited for" (steps: Steps) {
   var (machine, workload) = start_among(descendants())
   for at, step in steps {

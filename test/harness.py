@@ -17,12 +17,16 @@ def stage(arguments):
     return shlex.join([sys.executable, STAGE]) + " " + arguments
 
 
+def crowded_stage(crowd, arguments):
+    program = shlex.join([sys.executable, os.path.join(HERE, "crowded_stage.py")])
+    return f"{program} {crowd} {shlex.quote(STAGE)} {arguments}"
+
+
 def ring(a="threads 0", b="threads 0"):
     """Returns two commands that pass one job back and forth, each beside the given idle crowd."""
-    crowded = shlex.join([sys.executable, os.path.join(HERE, "crowded_stage.py")])
     return {
-        "a": f"{crowded} {a} {shlex.quote(STAGE)} 10 a b --in-flight 1",
-        "b": f"{crowded} {b} {shlex.quote(STAGE)} 7 b a --log jobs",
+        "a": crowded_stage(a, "10 a b --in-flight 1"),
+        "b": crowded_stage(b, "7 b a --log jobs"),
     }
 
 
