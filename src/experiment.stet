@@ -77,9 +77,17 @@ fn is_broken(records: [Record]) -> Bool {
 }
 
 fn run_trial(options: Options, members: [Member], treatment: Treatment) -> Outcome {
-  // Nobody is paused in a control run, and the chosen process never is.
+  // Nobody is paused in a control run, and the chosen process never is. Nor is a planned one,
+  // unless another has a larger saving.
   claim before LocalWorkload.pause(_, member) {
-    treatment is :placebo | :plan(_) or (treatment is :speed_up(chosen, _) and member != chosen)
+    match treatment {
+      :control => false
+      :placebo => true
+      :speed_up(chosen, _) => member != chosen
+      :plan(plan) => every part in plan.parts {
+        part.member != member or any other in plan.parts { other.speedup > part.speedup }
+      }
+    }
   }
 
   // A speedup is paced by looks at the chosen process, and at the share that was asked for.
@@ -102,9 +110,24 @@ fn run_trial(options: Options, members: [Member], treatment: Treatment) -> Outco
     }
   }
 
-  // Nobody is paused unless the pacer has just said so.
-  claim before LocalWorkload.pause {
-    last Pacer.observe(paced, _, _) returned _ and paced.is_pausing
+  // A plan is paced by a fresh look at each of its processes, with the saving that was asked for.
+  claim before Pacer.observe(pacer, _, seen) {
+    last trial.activities_of(_, watched) returned seen
+      and trial.is_paced_by(treatment, watched, pacer.speedups)
+  }
+
+  // The pauses are never paced for a larger crowd than the threads of those that they stop.
+  claim before Pacer.observe(pacer, _, _, crowd) {
+    last trial.threads_in(_, counted) returned threads
+      and crowd <= threads
+      and every member in counted { trial.is_paused_as(treatment, member, pacer.own) }
+  }
+
+  // Nobody is paused unless a pacer for its own saving has just said so.
+  claim before LocalWorkload.pause(_, member) {
+    last Pacer.observe(paced, _, _) returned _
+      and paced.is_pausing
+      and trial.is_paused_as(treatment, member, paced.own)
   }
 
   // A trial is kept only if the roster passed every check, including one after the last job.

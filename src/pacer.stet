@@ -30,7 +30,9 @@ pub data Sweep { elapsed: Micros, seen: List<Activity> }
 pub data Layer { step: Speedup, watch: Stopwatch }
 
 fn is_largest_first(speedups: [Speedup]) -> Bool {
-  every at in 1..speedups.size { speedups[at - 1] >= speedups[at] }
+  every at in 0..speedups.size {
+    every earlier in 0..at { speedups[earlier] >= speedups[at] }
+  }
 }
 
 spec fn longest_sweep(sweeps: [Sweep]) -> Int {
@@ -45,6 +47,31 @@ spec fn saved_in(layers: [Layer]) -> Int {
   )
 }
 
+// The same, if all the time that the processes were seen to run were running time.
+spec fn most_saved_in(layers: [Layer]) -> Int {
+  layers.sum(layer => layer.step * layer.watch.seen_running)
+}
+
+// The largest speedup among the processes that are running, or 0.
+spec fn largest_running(speedups: [Speedup], seen: [Activity]) -> Int {
+  claim result >= 0
+  claim every at, activity in seen {
+    not activity.is_running or result >= (speedups.get(at) else 0)
+  }
+
+  claim result == 0
+    or any at, activity in seen { activity.is_running and speedups.get(at) == result }
+
+  last = seen.last() else return 0
+  speedup = if last.is_running { speedups.get(seen.size - 1) else 0 } else { 0 }
+  max(largest_running(speedups, seen[..seen.size - 1]), speedup)
+}
+
+// A hundred times the time that's saved if each moment counts once, at the largest speedup then.
+spec fn saved_by_largest(speedups: [Speedup], own: Speedup, sweeps: [Sweep]) -> Int {
+  sweeps.sum(sweep => sweep.elapsed * max(largest_running(speedups, sweep.seen) - own, 0))
+}
+
 pub type Pacer {
   pub readonly speedups: List<Speedup>,  // Those of the chosen processes, with the largest first.
   pub readonly own: Speedup,             // That of the processes that this pacer pauses.
@@ -57,6 +84,8 @@ pub type Pacer {
   is_repaying: Bool = false,
   pub readonly sweeps: ProofOnly<List<Sweep>> = proof_only([]),
 }
+  claim is_largest_first(@speedups)
+  claim most_saved_in(@layers) == saved_by_largest(@speedups, @own, @sweeps)
   claim @layers.size == @speedups.size and every at, layer in @layers {
     layer.step == max(@speedups[at], @own) - max(@speedups.get(at + 1) else 0, @own)
   }
@@ -66,6 +95,10 @@ pub type Pacer {
 
   // So however the processes behave, the pauses never exceed their share by more than one look.
   claim (100 - @own) * (@paused - longest_sweep(@sweeps)) <= saved_in(@layers)
+
+  // Savings never add up.
+  claim (100 - @own) * (@paused - longest_sweep(@sweeps))
+    <= saved_by_largest(@speedups, @own, @sweeps)
 
 // `cpus` has the CPU time that each of the chosen processes has used so far.
 pub fn Pacer.new(speedups: [Speedup], cpus: [Micros], own: Speedup = 0) -> Pacer {
@@ -117,8 +150,8 @@ pub fn Pacer.observe(
     }
   }
 
-  @sweeps = proof_only(@sweeps + [Sweep { elapsed, seen: copy seen }])
   is_outrun = @is_outrun(seen)
+  @sweeps = proof_only(@sweeps + [Sweep { elapsed, seen: copy seen }])
 
   was_pausing = replace(edit @is_pausing, false)
   if was_pausing {
@@ -126,15 +159,93 @@ pub fn Pacer.observe(
     if not is_outrun { @paused_while_idle += elapsed - signaling }
   }
 
-  for at, edit layer in @layers {
-    layer.watch.observe(elapsed, stopwatch.together(seen[..=at]))
-  }
+  spec earlier = @layers
+  advance(edit @layers, elapsed, seen)
+  proof one_share(earlier, @layers, @speedups, @own, elapsed, seen, seen.size)
+  proof sum_le(
+    @layers,
+    layer => layer.step * stopwatch.running_time_in(layer.watch.first_cpu, layer.watch.looks),
+    layer => layer.step * layer.watch.seen_running,
+  )
 
-  saved = @layers.sum(layer => layer.step * layer.watch.running_time())
-  owed = saved / (100 - @own) - @paused
+  owed = saved(@layers) / (100 - @own) - @paused
   overdue = if is_outrun { max(shortest_pause, wait_per_thread * crowd) } else { shortest_pause }
   @is_repaying = if @is_repaying { owed > 0 } else { owed >= overdue }
   @is_pausing = is_outrun and @is_repaying
+}
+
+spec fn has_advanced(layer: Layer, earlier: Layer, elapsed: Micros, seen: [Activity]) -> Bool {
+  layer.step == earlier.step
+    and layer.watch.seen_running
+      == earlier.watch.seen_running
+        + if seen.any(activity => activity.is_running) { elapsed } else { 0 }
+}
+
+fn advance(edit layers: List<Layer>, elapsed: Micros, seen: [Activity]) {
+  require seen.size == layers.size
+  claim layers.size == old layers.size and saved_in(layers) >= saved_in(old layers)
+  claim every at, layer in layers { has_advanced(layer, (old layers)[at], elapsed, seen[..=at]) }
+  claim every at, layer in layers {
+    before = (old layers)[at].watch
+    layer.watch.first_cpu == before.first_cpu
+      and layer.watch.looks
+        == before.looks + [Look { elapsed, activity: stopwatch.together(seen[..=at]) }]
+  }
+
+  for at, edit layer in layers {
+    layer.watch.observe(elapsed, stopwatch.together(seen[..=at]))
+  }
+}
+
+fn saved(layers: [Layer]) -> Int {
+  claim result == saved_in(layers) and result >= 0
+
+  layers.sum(layer => layer.step * layer.watch.running_time())
+}
+
+// The steps of the layers that ran add up to the largest speedup that did.
+proof fn one_share(
+  earlier: [Layer],
+  layers: [Layer],
+  speedups: [Speedup],
+  own: Speedup,
+  elapsed: Micros,
+  seen: [Activity],
+  count: Size,
+) {
+  require count <= layers.size
+    and layers.size == earlier.size
+    and layers.size == seen.size
+    and layers.size == speedups.size
+  require is_largest_first(speedups)
+  require every at, layer in layers {
+    has_advanced(layer, earlier[at], elapsed, seen[..=at])
+      and layer.step == max(speedups[at], own) - max(speedups.get(at + 1) else 0, own)
+  }
+
+  decreases count
+  claim most_saved_in(layers[..count]) - most_saved_in(earlier[..count])
+    == elapsed
+      * max(largest_running(speedups, seen[..count]) - max(speedups.get(count) else 0, own), 0)
+
+  if count > 0 {
+    one_share(earlier, layers, speedups, own, elapsed, seen, count - 1)
+    at = count - 1
+    ran = seen[..count].any(activity => activity.is_running)
+    before = max(largest_running(speedups, seen[..at]) - max(speedups[at], own), 0)
+    after = max(largest_running(speedups, seen[..count]) - max(speedups.get(count) else 0, own), 0)
+    prove seen[..count][..at] == seen[..at]
+    prove if ran { largest_running(speedups, seen[..count]) >= speedups[at] }
+    prove if not ran { largest_running(speedups, seen[..count]) == 0 }
+    prove max(largest_running(speedups, seen[..count]), speedups[at])
+      == max(largest_running(speedups, seen[..at]), speedups[at])
+    prove after == before + if ran { layers[at].step } else { 0 }
+    prove has_advanced(layers[at], earlier[at], elapsed, seen[..count])
+    prove most_saved_in(layers[..count])
+      == most_saved_in(layers[..at]) + layers[at].step * layers[at].watch.seen_running
+    prove most_saved_in(earlier[..count])
+      == most_saved_in(earlier[..at]) + earlier[at].step * earlier[at].watch.seen_running
+  }
 }
 
 // Returns true if a process with a larger speedup is running.

@@ -4,8 +4,14 @@ import ./pacer { Speedup }
 // `member` is the process's position among the commands.
 pub data Part { member: Size, process: Text, speedup: Speedup }
 
-// The parts are in the order of the commands.
-pub data Plan { parts: List<Part> }
+// The parts are in the order of the commands, and no process has two.
+pub data Plan { parts: List<Part> } where parts.size >= 2 and is_in_order(parts)
+
+fn is_in_order(parts: [Part]) -> Bool {
+  every at in 0..parts.size {
+    every earlier in 0..at { parts[earlier].member < parts[at].member }
+  }
+}
 
 pub type Mistake = malformed | unknown(Text) | repeated(Text) | too_few | no_partner
 
@@ -14,11 +20,12 @@ pub fn parse(text: Str, names: [Text]) -> Plan {
   claim if succeeds {
     2 <= result.parts.size < names.size
       and every part in result.parts { names.get(part.member) == part.process and part.speedup > 0 }
-      and every at in 1..result.parts.size { result.parts[at - 1].member < result.parts[at].member }
   }
 
   var speedups = Map<Text, Speedup>()
   for part in text.split(',') {
+    invariant every _, speedup in speedups { speedup > 0 }
+
     (process, some(digits)) = part.cut('=') else fail Mistake.malformed
     some(percent) = digits.parse_digits(10) else fail Mistake.malformed
     if process.is_empty() or percent is not 1..=99 { fail Mistake.malformed }
@@ -29,6 +36,10 @@ pub fn parse(text: Str, names: [Text]) -> Plan {
 
   var parts = List<Part>()
   for member, process in names {
+    invariant every part in parts {
+      part.member < member and names[part.member] == part.process and part.speedup > 0
+    }
+
     if speedups.get(process) is some(speedup) { parts.push(Part { member, process, speedup }) }
   }
 

@@ -41,12 +41,15 @@ test "any other plan is read, with its parts in the order of the commands" (
 ) {
   var speedups = drawn
   speedups[each(0..4)] = 0
-  plan = plan_of(speedups)
-  var words = plan.parts.map(part => "{part.process}={part.speedup}"), rng = random.new(seed)
+  var words = List<Text>(), rng = random.new(seed)
+  for at, speedup in speedups {
+    if speedup > 0 { words.push("{names[at]}={speedup}") }
+  }
+
   rng.shuffle(edit words)
   if words.size < 2 {
     expect parse(words.join(","), names) fails
   } else {
-    expect parse(words.join(","), names) == plan
+    expect parse(words.join(","), names) == plan_of(speedups)
   }
 }

@@ -19,6 +19,11 @@ pub data Activity {
 
 // Takes looks at several processes for one look at them all, as if they were one's threads.
 pub fn together(seen: [Activity]) -> Activity {
+  claim result.is_running == any activity in seen { activity.is_running }
+  claim if seen is [only] {
+    result == Activity { ..only, loses_cpu: only.is_running and only.loses_cpu }
+  }
+
   Activity {
     cpu: seen.sum(activity => activity.cpu),
     is_running: seen.any(activity => activity.is_running),
@@ -58,7 +63,7 @@ pub spec fn running_time_in(first_cpu: Int, looks: [Look]) -> Int {
 }
 
 pub type Stopwatch {
-  seen_running: Size = 0,
+  pub readonly seen_running: Size = 0,
   losing_cpu: Size = 0,  // The part of `seen_running` that /proc may keep no record of.
   pub readonly first_cpu: Micros,
   latest_cpu: Size,  // Rounded up.
@@ -70,7 +75,7 @@ pub type Stopwatch {
   claim @latest_cpu >= @first_cpu
 
 pub fn Stopwatch.new(cpu: Micros) -> Stopwatch {
-  claim result.first_cpu == cpu and result.looks.is_empty() and result.running_time() == 0
+  claim result.first_cpu == cpu and result.looks.is_empty() and result.seen_running == 0
 
   Stopwatch { first_cpu: cpu, latest_cpu: cpu }
 }
@@ -78,6 +83,7 @@ pub fn Stopwatch.new(cpu: Micros) -> Stopwatch {
 // Takes in a look, `elapsed` after the last one.
 pub fn Stopwatch.observe(edit self, elapsed: Micros, activity: Activity) {
   claim @first_cpu == old @first_cpu and @looks == old @looks + [Look { elapsed, activity }]
+  claim @seen_running == old @seen_running + if activity.is_running { elapsed } else { 0 }
   claim @running_time() >= (old self).running_time()
 
   @looks = proof_only(@looks + [Look { elapsed, activity }])
@@ -93,7 +99,7 @@ pub fn Stopwatch.observe(edit self, elapsed: Micros, activity: Activity) {
 // Each measure alone can be too high. CPU time counts threads that run side by side twice, and
 // being seen to run includes waiting for a CPU.
 pub fn Stopwatch.running_time(self) -> Size {
-  claim result == running_time_in(@first_cpu, @looks)
+  claim result == running_time_in(@first_cpu, @looks) and result <= @seen_running
 
   min(@seen_running, @latest_cpu - @first_cpu + @losing_cpu)
 }

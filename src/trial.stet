@@ -84,10 +84,46 @@ type Trial {
   roster: Roster,
   roster_checked: Micros,
   patience: Duration,
+  treatment: ProofOnly<Treatment>,
   // As of the latest look.
   now: Micros,
   jobs: Size = 0,
   latest_job: Micros,
+}
+  claim is_paced_by(@treatment, @watched, @partners.pacer.speedups)
+  claim @partners.pacer.own == 0 and @partners.belongs_in(@treatment)
+  claim every group in @held_back {
+    @treatment is :plan(_)
+      and group.pacer.speedups == @partners.pacer.speedups
+      and group.belongs_in(@treatment)
+  }
+
+// The trial looks at just the processes that are to be faster, and each goes with its own speedup.
+pub spec fn is_paced_by(treatment: Treatment, watched: [Size?], speedups: [Speedup]) -> Bool {
+  watched.size == speedups.size and match treatment {
+    :control | :placebo => true
+    :speed_up(member, speedup) => watched == [some(member)] and speedups == [speedup]
+    :plan(plan) => watched.size == plan.parts.size
+      and every at, member in watched {
+        any part in plan.parts { member == part.member and speedups[at] == part.speedup }
+      }
+      and every part in plan.parts {
+        any at, member in watched { member == part.member and speedups[at] == part.speedup }
+      }
+  }
+}
+
+// The member is a partner, which saves nothing, or it's planned to save `own` and another saves
+// more.
+pub spec fn is_paused_as(treatment: Treatment, member: Size, own: Speedup) -> Bool {
+  (own == 0 and is_partner_in(treatment, member))
+    or (treatment is :plan(plan)
+      and any part in plan.parts { part.member == member and part.speedup == own }
+      and any part in plan.parts { part.speedup > own })
+}
+
+spec fn Group.belongs_in(self, treatment: Treatment) -> Bool {
+  every member in @members { is_paused_as(treatment, member, @pacer.own) }
 }
 
 table is_partner_in(treatment: Treatment, member: Size) -> Bool {
@@ -123,6 +159,9 @@ fn partners_of(treatment: Treatment, member_count: Size) -> List<Size> {
 
 // Returns the members whose running time sets the pace, with the largest speedup first.
 fn pacesetters_of(treatment: Treatment) -> List<(Size?, Speedup)> {
+  claim is_paced_by(treatment, result.map(pair => pair.0), result.map(pair => pair.1))
+  claim treatment is :plan(_) or result.size == 1
+
   match treatment {
     // A control run is watched too, so that it bears the cost of being looked at.
     :control => [(0, 0)]
@@ -161,6 +200,10 @@ fn run_trial<W: Workload>(
   cpus = activities_of(edit workload, watched).map(activity => activity.cpu)
   var held_back = List<Group>()
   for pacesetter in pacesetters {
+    invariant every group in held_back {
+      treatment is :plan(_) and group.pacer.speedups == speedups and group.belongs_in(treatment)
+    }
+
     if pacesetter is (some(member), own) and own < speedups[0] {
       held_back.push(Group { members: [member], pacer: Pacer.new(speedups, cpus, own) })
     }
@@ -176,6 +219,7 @@ fn run_trial<W: Workload>(
     roster: Roster.begin(edit workload, members),
     roster_checked: start,
     patience: timing.patience,
+    treatment: proof_only(treatment),
     now: start,
     latest_job: start,
   }
@@ -219,7 +263,22 @@ fn crowded_members<W: Workload>(workload: W, members: [Member]) -> Set<Text> {
 }
 
 fn activities_of<W: Workload>(edit workload: W, watched: [Size?]) -> List<Activity> {
-  watched.map(member => activity_of(edit workload, member))
+  require watched.size > 0
+  claim if succeeds {
+    result.size == watched.size
+      and every at, activity in result { activity_of(_, watched[at]) returned activity }
+  }
+
+  // The largest speedup is looked at last, since a stale look at it would misplace the most pauses.
+  var seen = watched[1..].map(member => activity_of(edit workload, member))
+  prove every at, activity in seen { activity_of(_, watched[at + 1]) returned activity }
+  spec others = seen
+  seen.insert(0, activity_of(edit workload, watched[0]))
+  prove every at in 1..seen.size {
+    seen[at] == others[at - 1] and activity_of(_, watched[at]) returned _
+  }
+
+  seen
 }
 
 // A placebo watches no member, and is paced as if by one that never stops running.
@@ -253,6 +312,8 @@ fn Trial.run_to_next_job<W: Workload>(edit self, edit workload: W) {
 }
 
 fn Trial.look<W: Workload>(edit self, edit workload: W) {
+  claim @treatment == old @treatment
+
   // The pacer is given each stretch of time once, and all the partners then do as it says.
   claim if succeeds {
     @partners.pacer.sweeps.size == old @partners.pacer.sweeps.size + 1
@@ -278,15 +339,33 @@ fn Trial.look<W: Workload>(edit self, edit workload: W) {
   if @now - @latest_job >= @patience.micros() { fail Discard.no_jobs }
 
   seen = activities_of(edit workload, @watched)
+  prove if @treatment is :speed_up(member, _) {
+    @watched.size == 1 and @watched[0] == some(member) and seen == [seen[0]]
+  }
+
   @partners.follow(edit workload, @now - before, seen)
-  for edit group in @held_back { group.follow(edit workload, @now - before, seen) }
+  for edit group in @held_back {
+    invariant every other in @held_back {
+      other.pacer.speedups == @partners.pacer.speedups and other.belongs_in(@treatment)
+    }
+
+    group.follow(edit workload, @now - before, seen)
+  }
 }
 
 fn Group.follow<W: Workload>(edit self, edit workload: W, elapsed: Micros, seen: [Activity]) {
-  crowd = min(@members.sum(member => workload.crowd(member)), largest_crowd)
+  claim @members == old @members
+    and @pacer.speedups == old @pacer.speedups
+    and @pacer.own == old @pacer.own
+
+  crowd = min(threads_in(workload, @members), largest_crowd)
   signaling = replace(edit @signaling, 0)
   @pacer.observe(elapsed, seen, crowd, signaling)
   if @pacer.is_pausing { @pause(edit workload) } else { @resume(edit workload) }
+}
+
+fn threads_in<W: Workload>(workload: W, members: [Size]) -> Int {
+  members.sum(member => workload.crowd(member))
 }
 
 // The clock is read after pausing and before resuming, so that if this program is held up around a
