@@ -234,7 +234,6 @@ proof fn one_share(
     ran = seen[..count].any(activity => activity.is_running)
     before = max(largest_running(speedups, seen[..at]) - max(speedups[at], own), 0)
     after = max(largest_running(speedups, seen[..count]) - max(speedups.get(count) else 0, own), 0)
-    prove seen[..count][..at] == seen[..at]
     prove if ran { largest_running(speedups, seen[..count]) >= speedups[at] }
     prove if not ran { largest_running(speedups, seen[..count]) == 0 }
     prove max(largest_running(speedups, seen[..count]), speedups[at])

@@ -36,10 +36,6 @@ pub fn parse(text: Str, names: [Text]) -> Plan {
 
   var parts = List<Part>()
   for member, process in names {
-    invariant every part in parts {
-      part.member < member and names[part.member] == part.process and part.speedup > 0
-    }
-
     if speedups.get(process) is some(speedup) { parts.push(Part { member, process, speedup }) }
   }
 

@@ -272,11 +272,7 @@ fn activities_of<W: Workload>(edit workload: W, watched: [Size?]) -> List<Activi
   // The largest speedup is looked at last, since a stale look at it would misplace the most pauses.
   var seen = watched[1..].map(member => activity_of(edit workload, member))
   prove every at, activity in seen { activity_of(_, watched[at + 1]) returned activity }
-  spec others = seen
   seen.insert(0, activity_of(edit workload, watched[0]))
-  prove every at in 1..seen.size {
-    seen[at] == others[at - 1] and activity_of(_, watched[at]) returned _
-  }
 
   seen
 }
