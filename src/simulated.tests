@@ -12,6 +12,7 @@ pub data Stage {
   worked_ms: Int = 0,
   is_paused: Bool = false,
   pause_count: Int = 0,
+  is_planned: Bool = false,
   // A signal has to reach all of them, so the stage goes on a millisecond late for every 200.
   threads: Size = 1,
   wakes_at_ms: Int = 0,
@@ -31,7 +32,7 @@ pub data Simulated {
   started: MonotonicTime,
   age_ms: Int = 0,
   unreported_jobs: Int = 0,
-  // How long at least one stage has really been paused.
+  // How long at least one stage that isn't planned has really been paused.
   paused_ms: Int = 0,
   paused_ms_by_job: List<Int> = [],   // What that was when each job was reported.
   paused_ms_by_age: List<Int> = [0],  // And after each millisecond, apart from stalls.
@@ -64,7 +65,7 @@ fn Simulated.catch_up(edit self) {
   while @age_ms < (Clock.monotonic() - @started).ms() {
     @age_ms += 1
     if @stalls_at_ms is some(time) and 0 <= @age_ms - time < @stall_ms { continue }
-    if @stages.any(stage => stage.is_paused) { @paused_ms += 1 }
+    if @stages.any(stage => stage.is_paused and not stage.is_planned) { @paused_ms += 1 }
     @paused_ms_by_age.push(@paused_ms)
     if @keeps_history { @history.push(@stages) }
 

@@ -409,6 +409,19 @@ test "a planned process isn't paused while the larger saving is idle" {
   expect workload.history.all(stages => stages[1].queue > 0 or not stages[2].is_paused)
 }
 
+test "a plan's delay is exactly the time that its partners stood still, with overlaps counted once" {
+  var workload = Simulated {
+    ..Simulated.new([20, 30, 30, 10], 4),
+    pause_lag: SignalLag { before: each(0ms, 1ms, 3ms) },
+    resume_lag: SignalLag { after: each(0ms, 1ms, 3ms) },
+  }
+
+  for at in 1..=2 { workload.stages[at].is_planned = true }
+  measured = run(edit workload, :plan(plan_of([0, 75, 25])))
+  expect workload.stages.map(stage => stage.pause_count > 0) == [true, false, true, true]
+  expect measured.delay == true_delay(workload, measured)
+}
+
 test "deaths, crowds and helpers count in a plan's trial as in any other" {
   (plan, member) = (Treatment.plan(plan_of([0, 75, 25])), each(0..3))
   lives: List<Life> = [Life { stage: member, from_ms: 1000, to_ms: 1300 }]
