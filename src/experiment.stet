@@ -110,7 +110,7 @@ fn run_trial(options: Options, members: [Member], treatment: Treatment) -> Outco
     }
   }
 
-  // A plan is paced by a fresh look at each of its processes, with the saving that was asked for.
+  // A plan is paced by the latest look at each of its processes, with the saving asked for.
   claim before Pacer.observe(pacer, _, seen) {
     last trial.activities_of(_, watched) returned seen
       and trial.is_paced_by(treatment, watched, pacer.speedups)
