@@ -1,7 +1,10 @@
 # Notes
 
 ## Open questions about the spec
-None.
+- May `--target` name a row that shows "no clear effect"? Its ticket goes by the rate alone, but that would
+  report a gain within the controls' variation as real, against rule 4. So such a row is passed over, even if
+  its rate is at least the target. The line names the least work among the clear gains, or says that no
+  change was found.
 
 ## Rules that must always hold
 1. The time taken off the clock is the time that was measured with a partner paused, and pauses that
@@ -22,6 +25,8 @@ None.
    saving's share of that time.
 9. A planned process is paused only while one with a larger saving runs. Those with the plan's largest
    saving are never paused.
+10. The line about `--target` never names a change that's predicted to fall short of the target.
+11. `--target` changes no trial, no row, no other line and no exit code.
 
 ## Other rules
 - A speedup of 30% means 30% less running time. It can be from 1 to 99.
@@ -44,6 +49,13 @@ None.
 - Single rows come in `--run` order and then by percentage, and plans follow in the order given.
 - "Largest gain" and "No process showed a clear gain." speak of single rows. "Best plan", which is the first
   on a tie, and "No plan showed a clear gain." come next. A line is left out if none of its rows has a prediction.
+- A target is from 0.001 to 1000000000 jobs/s, in plain digits. A point needs a digit before it and one to three
+  after it. It's shown as it was typed, with any leading or trailing zeros.
+- With a target, every chart has one line about it, just before the controls' range. It's already reached if the
+  controls' median is at least the target. Otherwise the line names the clear gain that reaches it with the least
+  work, which is the sum of a row's percentages. A tie goes to the higher rate, and then to the first in the chart.
+- A target is compared with the rates before they're rounded for the chart. They're kept to a millionth of a job
+  per second. So a row that shows 130.0 may fall short of 130.
 - The tool starts the workload itself, and doesn't attach to processes that are already running.
 - A trial waits for the first job, warms up with its pauses on, and then counts from one completed
   job to the first that's completed after `--trial` has passed.
