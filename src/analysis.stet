@@ -21,6 +21,9 @@ pub data Prediction { speedup: Speedup, finding: Finding }
 pub data Curve { process: Text, predictions: List<Prediction>, has_short_bursts: Bool }
 pub data PlanPrediction { plan: Plan, finding: Finding }
 
+pub type Change = single(process: Text, speedup: Speedup) | plan(Plan)
+pub data Row { change: Change, finding: Finding }
+
 pub type Baseline { pub readonly rates: List<Rate> } where rates.size >= fewest_controls
 
 pub data Analysis {
@@ -173,11 +176,18 @@ fn any_kept(records: [Record], is_wanted: fn(Measurement) -> Bool) -> Bool {
   records.any(record => record.outcome is :kept(measured) and is_wanted(measured))
 }
 
-// Returns the findings of all the rows, both single ones and plans.
-pub fn Analysis.findings(self) -> List<Finding> {
-  singles = @curves.flat_map(curve => curve.predictions.map(prediction => prediction.finding))
-  singles + @plans.map(prediction => prediction.finding)
+// Returns the single rows and then the plans, as in the chart.
+pub fn Analysis.rows(self) -> List<Row> {
+  singles = @curves.flat_map(curve => curve.predictions.map(prediction => Row {
+    change: :single(curve.process, prediction.speedup),
+    finding: prediction.finding,
+  }))
+
+  singles
+    + @plans.map(prediction => Row { change: :plan(prediction.plan), finding: prediction.finding })
 }
+
+pub fn Analysis.findings(self) -> List<Finding> { @rows().map(row => row.finding) }
 
 // `members` has the names of all the processes. Returns none if too few control runs were kept.
 pub fn analyze(
