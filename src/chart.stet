@@ -3,6 +3,7 @@
 import markup
 import ./analysis { Analysis, Baseline, Curve, PlanPrediction }
 import ./report
+import ./targets { Target }
 import ./trial { Rate }
 
 const columns = 3
@@ -25,7 +26,7 @@ const gray = "#6b7280"
 // The vertical axis, in percent. It runs from `first * step` to `last * step`.
 data Scale { step: F64, first: Int, last: Int }
 
-pub fn svg(analysis: Analysis) -> Text {
+pub fn svg(analysis: Analysis, target: Target? = none) -> Text {
   scale = Scale.covering(extent(analysis))
   panels = analysis.curves.map(curve => panel(curve, analysis.baseline, scale))
     + analysis.plans.map(prediction => plan_panel(prediction, analysis.baseline, scale))
@@ -38,7 +39,7 @@ pub fn svg(analysis: Analysis) -> Text {
 
   width = panels.size.clamp(2, columns) * panel_width + margin
   var bottom = header_height + panels.size.ceil_div(columns) * panel_height
-  for remark in report.remarks(analysis) {
+  for remark in report.remarks(analysis, target) {
     for line in wrap(remark, width / 7) {
       bottom += line_height
       parts.push("<text x='{margin}' y='{bottom}'>{line}</text>")

@@ -102,3 +102,16 @@ test "a plan's name can't add markup, and a long one is made smaller" {
   expect not svg(analyzed).contains("<b>")
   expect svg(analyzed).contains(`font-size="6.2" font-weight="bold">&lt;b&gt;&amp;0,`)
 }
+
+test "the picture has the target's line just before the controls' range, and the same panels" {
+  (plain, picture) = (svg(four_plans()), svg(four_plans(), targets.parse("180")))
+  line = "Target: 180 jobs/s is reached if api needed 50% and db 50% less running time."
+  expect picture.contains(">{line}</text><text x='20' y='726'>Control runs ranged from")
+  expect picture.contains(`width="980" height="782"`)
+  expect panels_in(picture) == panels_in(plain)
+}
+
+fn panels_in(picture: Str) -> Text {
+  (_, some(rest)) = picture.cut_text("<g transform") else panic("there's a panel")
+  rest.cut_text("Largest gain").0
+}

@@ -3,6 +3,7 @@ import unicode
 import ./analysis { Analysis, Baseline, Curve, Estimate, Finding, PlanPrediction }
 import ./pacer { Speedup }
 import ./plans { Plan }
+import ./targets { Target }
 import ./trial { Rate, per_second }
 
 const longest_bar = 30
@@ -10,7 +11,7 @@ const longest_bar = 30
 // Pausing always has some cost, and an error below this percentage isn't worth a caution.
 const tolerable_error = 5.0
 
-pub fn text(analysis: Analysis) -> Text {
+pub fn text(analysis: Analysis, target: Target? = none) -> Text {
   baseline = analysis.baseline
   variation = baseline.variation_percent()
   best = analysis.findings().filter_map(clear_gain).max()
@@ -39,7 +40,7 @@ pub fn text(analysis: Analysis) -> Text {
   }
 
   chart = unicode.format_table(rows, [:left, :right, :right, :right, :right])
-  "{chart}\n{remarks(analysis).join("\n")}\n"
+  "{chart}\n{remarks(analysis, target).join("\n")}\n"
 }
 
 fn row(name: Str, saved: Str, finding: Finding, baseline: Baseline, full_scale: F64) -> List<Text> {
@@ -145,8 +146,20 @@ fn savings_text(plan: Plan) -> Text {
   words
 }
 
+fn target_line(analysis: Analysis, target: Target) -> Text {
+  rate = "{target.text} jobs/s"
+  match target.answer(analysis) {
+    :already_reached => "Target: {rate} is already reached."
+    :reached_by(:single(process, speedup)) =>
+      "Target: {rate} is reached if {process} needed {speedup}% less running time."
+    :reached_by(:plan(plan)) =>
+      "Target: {rate} is reached if {savings_text(plan)} less running time."
+    :not_found => "Target: no change was found that reaches {rate}."
+  }
+}
+
 // Returns the sentences that go below a chart.
-pub fn remarks(analysis: Analysis) -> List<Text> {
+pub fn remarks(analysis: Analysis, target: Target? = none) -> List<Text> {
   claim every member in analysis.excused { result.has(helpers_caution(member)) }
 
   var lines = List<Text>()
@@ -168,6 +181,8 @@ pub fn remarks(analysis: Analysis) -> List<Text> {
   if findings.all(finding => finding.estimate is none) {
     lines.push("Too few trials were kept to predict anything.")
   }
+
+  if target is some(wanted) { lines.push(target_line(analysis, wanted)) }
 
   range = "{per_second(analysis.baseline.slowest())} to {per_second(analysis.baseline.fastest())}"
   lines.push("Control runs ranged from {range} jobs/s, so a change has to exceed that spread.")

@@ -189,3 +189,35 @@ test "a plan's trial counts for the cautions about crowds and --helpers, but not
   expect shown.contains(each("Caution: db has too many", "Caution: processes of load ended"))
   expect not shown.contains("bursts")
 }
+
+test "a target gets one line, after the best plan, and changes nothing else" {
+  (typed, line) = each(
+    ("100", "Target: 100 jobs/s is already reached."),
+    ("0110.50", "Target: 0110.50 jobs/s is reached if api needed 50% less running time."),
+    ("180", "Target: 180 jobs/s is reached if api needed 50% and db 50% less running time."),
+    ("250.0", "Target: no change was found that reaches 250.0 jobs/s."),
+  )
+
+  expect text(four_plans(), targets.parse(typed))
+    == text(four_plans()).replace("Control runs ranged", "{line}\nControl runs ranged")
+}
+
+test "a target doesn't send the user after a row that shows no clear effect" {
+  records = all_kept(:control, [90, 100, 110]) + all_kept(:speed_up(0, 50), [119, 121])
+  analyzed = analysis.analyze(records, [tried(0, "api", [50])]) else panic("three controls")
+  expect remarks(analyzed, targets.parse("115"))[..2]
+    == ["No process showed a clear gain.", "Target: no change was found that reaches 115 jobs/s."]
+}
+
+test "a target gets its line even if the run stopped before any prediction" {
+  analyzed = analysis.analyze(all_kept(:control, [90, 100, 110]), [tried(0, "api", [50])], [], true)
+    else panic("three controls")
+  (typed, line) = each(
+    ("95", "Target: 95 jobs/s is already reached."),
+    ("105", "Target: no change was found that reaches 105 jobs/s."),
+  )
+
+  lines = remarks(analyzed, targets.parse(typed))
+  expect lines[0].starts_with("Too few trials") and lines[2].starts_with("Control runs")
+  expect lines[1] == line
+}
