@@ -50,8 +50,11 @@ fn run(given: Options) -> u8 {
   // After Ctrl-C, this still shows what the completed trials found.
   as_cleanup(() => {
     var exit_code: u8 = if ended_in_error { 1 } else { 0 }
-    io.write_stdout(report.text(analyzed)) catch e { exit_code = io.report(1, "whatif: {e}") }
-    if given.picture() is some(path) { io.save(path, chart.svg(analyzed)) }
+    io.write_stdout(report.text(analyzed, given.target)) catch e {
+      exit_code = io.report(1, "whatif: {e}")
+    }
+
+    if given.picture() is some(path) { io.save(path, chart.svg(analyzed, given.target)) }
     exit_code
   })
 }

@@ -80,3 +80,13 @@ test "a wrong plan is refused before anything is run" with scenarios {
     }
   })
 }
+
+test "a wrong target is refused before anything is run" with scenarios {
+  scenarios.run(main, autostart: false, () => {
+    for rate in ["0.000", "30%", "1e3", "1.2345", "1000000000.001", "-5", ".5", "5.", ""] {
+      result = run_command("-r api=x -r db=y --job-log jobs --target {rate}")
+      expect (result.exit_code, result.stdout) == (2, "")
+      expect result.stderr.contains("--target")
+    }
+  })
+}

@@ -6,6 +6,7 @@ import ./analysis { Candidate }
 import ./jobs { JobFile }
 import ./pacer { Speedup }
 import ./plans { Plan }
+import ./targets { Target }
 import ./trial { Timing }
 import ./workload { Member }
 
@@ -23,6 +24,7 @@ pub data Options {
   helpers: List<Text>,      // this process starts short-lived ones (which can hide a restart)
   speedup: List<Percent>,   // imagine this much less running time (25, 50 and 75 by default)
   plan: List<Text>,         // imagine several processes faster at once, as in api=50,db=20
+  target: Target?,          // name the least work that reaches this many jobs per second
   rounds: Rounds = 3,       // how often to repeat each trial
   trial: Length = 2s,       // how long each trial counts jobs
   warm_up: WarmUp = 1s,     // how long after the first job the counting starts
@@ -36,6 +38,7 @@ pub Options is cli.Cli {
   helpers as "--helpers NAME"
   speedup as "-s --speedup PERCENT"
   plan as "--plan PLAN"
+  target as "--target RATE"
 }
 
 pub fn read() -> Options {

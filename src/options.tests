@@ -9,6 +9,7 @@ fn defaults() -> Options {
     helpers: [],
     speedup: [],
     plan: [],
+    target: none,
     svg: none,
   }
 }

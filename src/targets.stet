@@ -9,6 +9,15 @@ const highest = 1_000_000_000_000_000
 // `text` is the target as the user typed it.
 pub data Target { text: Text, rate: Rate }
 
+pub Target is Shown {
+  fn text(self) -> Text { @text }
+}
+
+pub Target is FromText {
+  misfit = "has to be from 0.001 to 1000000000, with at most three decimals, as in 130 or 0.25"
+  fn read(text: Str) -> Target? { parse(text) }
+}
+
 // Reads jobs per second, such as "130" or "53.50".
 pub fn parse(text: Str) -> Target? {
   (whole, after_point) = text.cut('.')
