@@ -35,6 +35,10 @@ fn run(given: Options) -> u8 {
     io.write_stdout called and (given.svg is none or io.save called)
   }
 
+  // Both charts answer the target that was given.
+  claim before report.text(_, target) { target == given.target }
+  claim before chart.svg(_, target) { target == given.target }
+
   if not procfs.lists_children() {
     return io.report(1, "whatif: this kernel's /proc doesn't list a process's children")
   }

@@ -161,6 +161,7 @@ fn target_line(analysis: Analysis, target: Target) -> Text {
 // Returns the sentences that go below a chart.
 pub fn remarks(analysis: Analysis, target: Target? = none) -> List<Text> {
   claim every member in analysis.excused { result.has(helpers_caution(member)) }
+  claim if target is some(wanted) { result.has(target_line(analysis, wanted)) }
 
   var lines = List<Text>()
   if largest_gain(analysis) is some(best) {
