@@ -161,8 +161,19 @@ fn target_line(analysis: Analysis, target: Target) -> Text {
 // Returns the sentences that go below a chart.
 pub fn remarks(analysis: Analysis, target: Target? = none) -> List<Text> {
   claim every member in analysis.excused { result.has(helpers_caution(member)) }
-  claim if target is some(wanted) { result.has(target_line(analysis, wanted)) }
 
+  // A target adds its own line, and leaves the others as they were.
+  claim result == match target {
+    some(wanted) => conclusions(analysis) + [target_line(analysis, wanted)] + caveats(analysis)
+    none => conclusions(analysis) + caveats(analysis)
+  }
+
+  var lines = conclusions(analysis)
+  if target is some(wanted) { lines.push(target_line(analysis, wanted)) }
+  lines + caveats(analysis)
+}
+
+fn conclusions(analysis: Analysis) -> List<Text> {
   var lines = List<Text>()
   if largest_gain(analysis) is some(best) {
     gain = "{best.percent.to_fixed(1)}% more jobs"
@@ -178,17 +189,21 @@ pub fn remarks(analysis: Analysis, target: Target? = none) -> List<Text> {
     lines.push("No plan showed a clear gain.")
   }
 
-  findings = analysis.findings()
-  if findings.all(finding => finding.estimate is none) {
+  if analysis.findings().all(finding => finding.estimate is none) {
     lines.push("Too few trials were kept to predict anything.")
   }
 
-  if target is some(wanted) { lines.push(target_line(analysis, wanted)) }
+  lines
+}
 
+fn caveats(analysis: Analysis) -> List<Text> {
+  claim every member in analysis.excused { result.has(helpers_caution(member)) }
+
+  var lines = List<Text>()
   range = "{per_second(analysis.baseline.slowest())} to {per_second(analysis.baseline.fastest())}"
   lines.push("Control runs ranged from {range} jobs/s, so a change has to exceed that spread.")
 
-  if findings.any(finding => finding.estimate?.verdict == :loss) {
+  if analysis.findings().any(finding => finding.estimate?.verdict == :loss) {
     lines.push("A negative gain is usually just the cost of the pausing itself.")
   }
 
