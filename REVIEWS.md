@@ -26,8 +26,9 @@ crowd is well under README.md's limit of 250.
     Target: 110 jobs/s is reached if fast needed 50% less running time.
 
 - The same commands in the order `db`, `idle`, `fast`, `slow` gave 100.1 jobs/s, and no change that reaches 110.
-- The false gain is there in every run, though its size varies. With the two stages written in C, it was 3% with
-  10 such children, 7% with 30, 16% with 100 and 19% with 200. Children that stay in `db`'s process group gave none.
+- The false gain came in every run, but its size varies: a second run gave 108.0 jobs/s, just short of the target.
+  With the two stages written in C, it was 3% with 10 such children, 7% with 30, 16% with 100 and 19% with 200.
+  Children that stay in `db`'s process group gave none.
 - The placebo's caution did appear, but it blames "a timer, a disk or an unlisted process", and there's none. With
   5 children the false gain was 0.7 to 1.5%, and had no caution.
 - Helpers under `timeout` do it too. In the order `idle`, `fast`, `db`, `slow`, with `--helpers db` and
