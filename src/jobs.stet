@@ -1,4 +1,5 @@
 // Follows the file in which the workload counts its completed jobs.
+import file_details
 import io
 import system { Stat }
 
@@ -31,18 +32,21 @@ pub fn JobFile.open(path: Path, format: Format) -> JobFile {
 }
 
 pub fn JobFile.progress(edit self) -> Progress {
-  stat = io.stat(@path)
-
-  // Reading a named pipe would block, perhaps while its writer is paused.
-  if stat is some(found) and found.kind is not :file { fail io.error(@path, :not_file) }
-
+  file = open_if_present(@path)
   match @format {
-    :log => @read_log(stat)
-    :counter => @read_counter()
+    :log => @read_log(file)
+    :counter => @read_counter(file)
   }
 }
 
-fn JobFile.read_log(edit self, stat: Stat?) -> Progress {
+// Reading a named pipe would block, perhaps while its writer is paused. The name can be given to
+// one at any moment, so a look goes by the file that it has opened.
+fn open_if_present(path: Path) -> io.File? {
+  file_details.open_regular_file(path) catch io.Error { reason: :missing, .. } { none }
+}
+
+fn JobFile.read_log(edit self, file: io.File?) -> Progress {
+  stat = file?.stat()
   if replace(edit @last_seen, stat) is some(earlier) {
     continues = stat is some(now) and now.is_same_file(earlier) and now.size >= @position
     if not continues {
@@ -51,19 +55,22 @@ fn JobFile.read_log(edit self, stat: Stat?) -> Progress {
     }
   }
 
-  // If the log is missing or is being cut short, the next look sorts that out.
+  log = file else return :completed(0)
+
+  // If the log is being cut short, the next look sorts that out.
   var lines = 0
-  io.open(@path).read_with(at: @position, chunk => {
+  log.read_with(at: @position, chunk => {
     lines += chunk.count(byte => byte == '\n')
     @position += chunk.size
-  }) catch io.Error { reason: :missing | :busy, .. } {}
+  }) catch io.Error { reason: :busy, .. } {}
 
   :completed(lines)
 }
 
-fn JobFile.read_counter(edit self) -> Progress {
+fn JobFile.read_counter(edit self, file: io.File?) -> Progress {
   // A counter that's being rewritten is missing, empty or changing for a moment.
-  text = io.read(@path) catch io.Error { reason: :missing | :changed, .. } { return :completed(0) }
+  counter = file else return :completed(0)
+  text = counter.read_all() catch io.Error { reason: :changed, .. } { return :completed(0) }
   if text.trim().is_empty() { return :completed(0) }
 
   number = text.trim().to_int() else fail NotACount { path: "{@path}" }

@@ -53,5 +53,5 @@ test "a counter has to hold a count" {
 
 test "a folder is refused" {
   io.make_folders("jobs")
-  expect JobFile.open("jobs", each(Format.all)) fails io.Error { reason: :not_file, .. }
+  expect JobFile.open("jobs", each(Format.all)) fails io.Error { reason: :is_folder, .. }
 }
